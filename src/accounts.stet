@@ -1,0 +1,14 @@
+// Signing in, for technicians and for the maker's staff.
+import server/http { Anyone, NoLimit, Request, Response }
+import server/members
+import server/verbs { Verbs }
+import ./database
+
+pub fn add_routes(edit router: http.Router<Text>) {
+  router.with(members.slow, group => { group.write("POST /login", log_in) })
+}
+
+// The library slows down anyone who guesses passwords, so this needs no limit of its own.
+fn log_in(_: Anyone<NoLimit>, request: Request) -> Response {
+  members.log_in_by_name(request, database.accounts)
+}
