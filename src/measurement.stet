@@ -1,0 +1,84 @@
+// Measures a logged shift's slip and torque phase.
+import json { Json }
+import ./diagnosis { Durations, Milliseconds }
+
+pub type Gear = Int where 1 <= it <= 99
+pub type Rpm = Int where 0 <= it <= 100_000
+
+type FourPlaces = Decimal(4)
+
+// Turns of the input shaft for each turn of the output shaft.
+pub type Ratio = FourPlaces where 0 < it <= 1000
+
+// How fast the old gear lets the input shaft run. The tolerance is for the sensors' noise.
+pub data OldGear { ratio: Ratio, tolerance_rpm: Rpm }
+
+// The shafts' speeds, which are taken to hold until the next sample.
+pub data Sample { at_ms: Milliseconds, input_rpm: Rpm, output_rpm: Rpm }
+
+// The new gear's clutch engages, and then the old gear's releases. The samples have to cover that
+// time, or a shift that nobody watched would pass as having no slip.
+pub data Shift {
+  from_gear: Gear,
+  to_gear: Gear,
+  engaged_ms: Milliseconds,
+  released_ms: Milliseconds,
+  samples: List<Sample>,
+}
+  where from_gear != to_gear, "from_gear and to_gear have to differ",
+    engaged_ms <= released_ms, "clutch times are out of order: released before engaged",
+    every i in 1..samples.size { samples[i - 1].at_ms < samples[i].at_ms },
+    "each sample has to be later than the one before",
+    samples.size >= 2
+      and samples[0].at_ms <= engaged_ms
+      and released_ms <= samples[samples.size - 1].at_ms,
+    "needs two or more samples, which run from engaged_ms or earlier to released_ms or later"
+
+pub Shift is Json
+
+fn OldGear.is_outrun(self, sample: Sample) -> Bool {
+  // The comparison is exact. A Ratio's units are ten-thousandths.
+  claim result
+    == (sample.input_rpm * 10_000 > sample.output_rpm * @ratio.units + @tolerance_rpm * 10_000)
+
+  FourPlaces(sample.input_rpm - @tolerance_rpm) > @ratio * sample.output_rpm
+}
+
+// After a downshift the input shaft is meant to outrun the old gear, so that isn't slip.
+fn Shift.slip_ends_ms(self) -> Milliseconds {
+  if @to_gear < @from_gear { @released_ms } else { @samples[@samples.size - 1].at_ms }
+}
+
+// The slip between sample `i` and the next.
+spec fn slip_after(shift: Shift, old_gear: OldGear, i: Int) -> Int {
+  if i < 0 or i + 1 >= shift.samples.size { return 0 }
+  (start, end) = (shift.samples[i].at_ms, shift.samples[i + 1].at_ms)
+  if not old_gear.is_outrun(shift.samples[i]) { return 0 }
+  if shift.to_gear > shift.from_gear or end <= shift.released_ms { return end - start }
+  if start < shift.released_ms { shift.released_ms - start } else { 0 }
+}
+
+pub fn measure(shift: Shift, old_gear: OldGear) -> Durations uses nothing {
+  claim never panics
+  claim result.torque_phase_ms == shift.released_ms - shift.engaged_ms
+  claim result.slip_ms
+    == range_list(0, shift.samples.size - 1).sum(i => slip_after(shift, old_gear, i))
+
+  // Neither duration is negative, or longer than the recording.
+  spec recorded_ms = shift.samples[shift.samples.size - 1].at_ms - shift.samples[0].at_ms
+  claim 0 <= result.slip_ms <= recorded_ms and 0 <= result.torque_phase_ms <= recorded_ms
+
+  // A shift that never outran its old gear has no slip.
+  claim if shift.samples.all(sample => not old_gear.is_outrun(sample)) { result.slip_ms == 0 }
+
+  ends_ms = shift.slip_ends_ms()
+  var slip_ms = 0
+  for i in 0..shift.samples.size - 1 {
+    (sample, next) = (shift.samples[i], shift.samples[i + 1])
+    if old_gear.is_outrun(sample) {
+      slip_ms += min(next.at_ms, ends_ms) - min(sample.at_ms, ends_ms)
+    }
+  }
+
+  Durations { slip_ms, torque_phase_ms: shift.released_ms - shift.engaged_ms }
+}
