@@ -5,7 +5,7 @@ import ./diagnosis { Durations, Milliseconds }
 pub type Gear = Int where 1 <= it <= 99
 pub type Rpm = Int where 0 <= it <= 100_000
 
-type FourPlaces = Decimal(4)
+pub type FourPlaces = Decimal(4)
 
 // Turns of the input shaft for each turn of the output shaft.
 pub type Ratio = FourPlaces where 0 < it <= 1000

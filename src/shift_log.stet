@@ -1,0 +1,84 @@
+// A vehicle's log of shifts, and the diagnosis of a whole log.
+import json { Json }
+import ./diagnosis { Bounds, Durations, Verdict }
+import ./measurement { Gear, OldGear, Shift }
+
+// Each vehicle has one spelling, so that the same shift is always recognized.
+pub type Vin = Text
+  where it.size == 17 and it.bytes.all(byte => byte is 'A'..='Z' | '0'..='9'),
+    "has to be 17 capital letters and digits"
+
+// This keeps each shift's date to four digits, however long its log is.
+type StartTime = Moment
+  where 0 <= it.ms() < 32_503_680_000_000, "has to be in the years 1970 to 2999"
+
+// The shifts' times count from `started_at`.
+pub data Log { vin: Vin, started_at: StartTime, shifts: List<Shift> }
+  where not shifts.is_empty(), "needs at least one shift",
+    every i in 1..shifts.size { shifts[i - 1].released_ms < shifts[i].engaged_ms },
+    "clutch times are out of order: a shift engaged before the previous one had released"
+
+pub Log is Json
+
+pub data GearPair { from_gear: Gear, to_gear: Gear }
+
+// What the maker stores for a gear pair.
+pub data Calibration { old_gear: OldGear, bounds: Bounds }
+
+// It keeps its calibration, so that the verdict can be explained after the maker has changed that.
+pub data DiagnosedShift {
+  vin: Vin,
+  engaged_at: Moment,
+  gears: GearPair,
+  calibration: Calibration,
+  durations: Durations,
+  verdict: Verdict,
+}
+
+pub data NoBounds { gears: GearPair }
+
+pub fn Log.diagnose(self, calibrations: Map<GearPair, Calibration>) -> List<DiagnosedShift>
+    uses nothing {
+  // It only refuses a log that has a gear pair with no bounds.
+  claim fails == @shifts.any(shift => {
+    not calibrations.has(GearPair { from_gear: shift.from_gear, to_gear: shift.to_gear })
+  })
+
+  // Each shift gets exactly one verdict, from its own durations and its own gear pair's bounds.
+  claim if succeeds { result.size == @shifts.size }
+  claim if succeeds {
+    every i, found in result {
+      found.vin == @vin
+        and found.gears.from_gear == @shifts[i].from_gear
+        and found.gears.to_gear == @shifts[i].to_gear
+        and calibrations.get(found.gears) == found.calibration
+        and found.durations == measurement.measure(@shifts[i], found.calibration.old_gear)
+        and found.verdict == diagnosis.judge(found.durations, found.calibration.bounds)
+    }
+  }
+
+  @shifts.map(shift => {
+    gears = GearPair { from_gear: shift.from_gear, to_gear: shift.to_gear }
+    calibration = calibrations.get(gears) else fail NoBounds { gears }
+    durations = measurement.measure(shift, calibration.old_gear)
+    DiagnosedShift {
+      vin: @vin,
+      engaged_at: @started_at + Duration.from_ms(shift.engaged_ms),
+      gears,
+      calibration,
+      durations,
+      verdict: diagnosis.judge(durations, calibration.bounds),
+    }
+  })
+}
+
+// In a log that's accepted, each clutch time is in order with every other, and not just the next.
+pub proof fn clutch_times_are_in_order(log: Log, earlier: Size, later: Size) {
+  require earlier < later < log.shifts.size
+  claim log.shifts[earlier].engaged_ms
+    <= log.shifts[earlier].released_ms
+    < log.shifts[later].engaged_ms
+    <= log.shifts[later].released_ms
+
+  if earlier + 1 < later { clutch_times_are_in_order(log, earlier, later - 1) }
+}

@@ -1,0 +1,71 @@
+import ./diagnosis { Milliseconds }
+import ./measurement { Sample }
+
+// The input shaft runs at twice the output's speed throughout.
+fn upshift(from_gear: Gear, engaged_ms: Milliseconds, released_ms: Milliseconds) -> Shift {
+  samples = [engaged_ms, released_ms + 1].map(at_ms => {
+    Sample { at_ms, input_rpm: 2000, output_rpm: 1000 }
+  })
+
+  Shift { from_gear, to_gear: from_gear + 1, engaged_ms, released_ms, samples }
+}
+
+fn read_log(
+  shifts: [Shift],
+  vin: Str = "1HGCM82633A004352",
+  started_at: Str = "2027-01-05T09:30:00Z",
+) -> Log? {
+  json.try_decode<Log>(
+    json.object().put("vin", vin).put("started_at", started_at).put("shifts", shifts).finish()
+  )
+}
+
+fn calibrations() -> Map<GearPair, Calibration> {
+  bounds = Bounds { max_slip_ms: 50, min_torque_phase_ms: 80, max_torque_phase_ms: 250 }
+  Map.of_pairs([
+    (
+      GearPair { from_gear: 1, to_gear: 2 },
+      Calibration { old_gear: OldGear { ratio: 3, tolerance_rpm: 0 }, bounds },
+    ),
+    (
+      GearPair { from_gear: 2, to_gear: 3 },
+      Calibration {
+        old_gear: OldGear { ratio: 2, tolerance_rpm: 0 },
+        bounds: Bounds { ..bounds, max_torque_phase_ms: 150 },
+      },
+    ),
+    (
+      GearPair { from_gear: 3, to_gear: 4 },
+      Calibration { old_gear: OldGear { ratio: 1.5, tolerance_rpm: 0 }, bounds },
+    ),
+  ])
+}
+
+test "each shift is judged by its own gear pair's ratio and bounds" {
+  log = read_log([upshift(1, 0, 200), upshift(2, 1500, 1700), upshift(3, 3000, 3200)])
+    else panic("it's valid")
+  found = log.diagnose(calibrations())
+  expect found.map(shift => shift.verdict) == [:normal, :tie_up, :flare]
+  expect found[1].engaged_at == log.started_at + 1500ms
+}
+
+test "a gear pair with no bounds gets no verdict" {
+  log = read_log([upshift(1, 0, 200), upshift(4, 1000, 1200)]) else panic("it's valid")
+  expect log.diagnose(calibrations()) fails NoBounds {
+    gears: GearPair { from_gear: 4, to_gear: 5 },
+  }
+}
+
+test "a shift has to engage after the previous one has released" {
+  expect read_log([upshift(1, 100, 200), upshift(2, 201, 300)]) is not none
+  expect read_log([upshift(1, 100, 200), upshift(2, each(0, 100, 199, 200), 300)]) is none
+}
+
+test "a log needs a shift, a VIN and a plausible start" {
+  shifts = [upshift(1, 0, 200)]
+  expect read_log([]) is none
+  expect read_log(shifts, vin: each("", "1hgcm82633a004352", "1HGCM82633A00435")) is none
+  expect read_log(shifts, started_at: each("1970-01-01T00:00:00Z", "2999-12-31T23:59:59Z"))
+    is not none
+  expect read_log(shifts, started_at: each("1969-12-31T23:59:59Z", "3000-01-01T00:00:00Z")) is none
+}
