@@ -17,5 +17,19 @@ pub Migrations is db.Schema {
     members_sql.create_table,
     session_sql.create_table,
     idempotency_sql.create_table,
+    db.step(
+      "create_gear_pair",
+      """
+        create table gear_pair (
+          from_gear integer not null,
+          to_gear integer not null check (to_gear <> from_gear),
+          ratio numeric(8, 4) not null check (ratio > 0),
+          tolerance_rpm integer not null check (tolerance_rpm >= 0),
+          max_slip_ms bigint not null check (max_slip_ms >= 0),
+          min_torque_phase_ms bigint not null check (min_torque_phase_ms >= 0),
+          max_torque_phase_ms bigint not null check (max_torque_phase_ms >= min_torque_phase_ms),
+          primary key (from_gear, to_gear))
+        """,
+    ),
   ]
 }

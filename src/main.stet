@@ -13,12 +13,14 @@ import server/session
 import server/session_sql
 import ./accounts
 import ./database
+import ./gear_pairs
 
 // The role of the maker's staff. Technicians have role 0.
 const staff_role = 1
 
 fn add_routes(edit router: http.Router<Text>) {
   accounts.add_routes(edit router)
+  gear_pairs.add_routes(edit router)
   router.health("/healthz", () => true)
 }
 

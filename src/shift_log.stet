@@ -23,7 +23,7 @@ pub Log is Json
 pub data GearPair { from_gear: Gear, to_gear: Gear }
 
 // What the maker stores for a gear pair.
-pub data Calibration { old_gear: OldGear, bounds: Bounds }
+pub data Calibration is Json { old_gear: OldGear, bounds: Bounds }
 
 // It keeps its calibration, so that the verdict can be explained after the maker has changed that.
 pub data DiagnosedShift {

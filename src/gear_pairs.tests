@@ -1,0 +1,42 @@
+import server/scenarios { anonymous }
+import ./accounts { admin }
+import ./main { with_server }
+
+with scenarios
+
+// A torque phase of 80 to 250 ms is acceptable.
+pub fn calibration(ratio: Str = "2.5", max_slip_ms: Int = 50) -> Text {
+  """
+    \{"old_gear": \{"ratio": {ratio}, "tolerance_rpm": 50},
+    "bounds": \{"max_slip_ms": {max_slip_ms}, "min_torque_phase_ms": 80, "max_torque_phase_ms": 250}}
+    """
+}
+
+test "staff set a gear pair's bounds, and can replace them" {
+  with_server(() => {
+    staff = admin()
+    expect staff.put("/gear-pairs/2/1", calibration("1.5")).status() == 204
+    expect staff.put("/gear-pairs/1/2", calibration("3")).status() == 204
+    expect staff.put("/gear-pairs/1/2", calibration("4.7143", max_slip_ms: 70)).status() == 204
+
+    pairs = staff.get("/gear-pairs")
+    expect pairs.int_at("items.size") == 2
+    expect pairs.json_at("items.0.gears") == `{"from_gear":1,"to_gear":2}`
+    expect pairs.json_at("items.0.calibration.old_gear") == `{"ratio":4.7143,"tolerance_rpm":50}`
+    expect pairs.json_at("items.0.calibration.bounds")
+      == `{"max_slip_ms":70,"min_torque_phase_ms":80,"max_torque_phase_ms":250}`
+    expect anonymous().get("/gear-pairs").status() == 401
+  })
+}
+
+test "bounds that make no sense are refused" {
+  with_server(() => {
+    staff = admin()
+    expect staff.put("/gear-pairs/1/1", calibration()).status() == 400
+    expect staff.put("/gear-pairs/0/1", calibration()).status() == 404
+    expect staff.put("/gear-pairs/1/2", calibration("0")).status() == 400
+    expect staff.put("/gear-pairs/1/2", calibration(max_slip_ms: -1)).status() == 400
+    expect staff.put("/gear-pairs/1/2", calibration().replace("250", "79")).status() == 400
+    expect staff.get("/gear-pairs").int_at("items.size") == 0
+  })
+}
