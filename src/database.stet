@@ -31,5 +31,15 @@ pub Migrations is db.Schema {
           primary key (from_gear, to_gear))
         """,
     ),
+    db.step(
+      "create_dealer",
+      """
+        create table dealer (id uuid primary key default gen_random_uuid(), name text not null unique);
+        create table technician (
+          member_id text primary key references st_member on delete cascade,
+          dealer_id uuid not null references dealer);
+        create index technician_by_dealer on technician (dealer_id)
+        """,
+    ),
   ]
 }

@@ -13,6 +13,7 @@ import server/session
 import server/session_sql
 import ./accounts
 import ./database
+import ./dealers
 import ./gear_pairs
 
 // The role of the maker's staff. Technicians have role 0.
@@ -21,6 +22,7 @@ const staff_role = 1
 fn add_routes(edit router: http.Router<Text>) {
   accounts.add_routes(edit router)
   gear_pairs.add_routes(edit router)
+  dealers.add_routes(edit router)
   router.health("/healthz", () => true)
 }
 
