@@ -1,11 +1,15 @@
 // Who may reach which rows. A statement takes each table from one of these functions.
+import error
 import json { Json }
 import sql { Row }
 import uuid { Uuid }
 import server/auth
-import server/http { Staff }
+import server/db { Tx }
+import server/http { SignedIn, Staff }
+import server/owned
 import server/row_ids
 import server/tables
+import server/verbs
 import ./shift_log { Calibration, GearPair }
 
 // ## Gear pairs
@@ -52,6 +56,8 @@ Technicians is tables.OfTenant {
   may_cross = ["member_id"]  // An account is no dealer's until this row gives it to one.
 }
 
+Technicians is tables.Admits { member_column = "member_id" }
+
 pub fn dealers_for_staff(staff: Staff<Text>) -> sql.Writable<Dealers, sql.Everyone> {
   Dealers.whole().for_staff(staff)
 }
@@ -60,3 +66,45 @@ pub fn technicians_for_staff(staff: Staff<Text>) -> sql.Writable<Technicians, sq
   tables.any_owner_references<Technicians>()
   Technicians.whole().for_staff(staff)
 }
+
+// A caller who works for a dealer. It comes from their account, and never from the request.
+pub check Technician { dealer: owned.TenantOf<Dealer> }
+
+pub Technician is verbs.Caller<Text> {
+  checks = ["technician"]
+
+  fn admit(take by: SignedIn<Text>, _given: (), edit tx: Tx) -> Technician {
+    dealer_id = tx.one<Text>("select dealer_id from {Technicians.rows_naming(by.owner())}")
+      else fail error.forbidden("Only a dealer's technician may do this.")
+    (dealer, _) = Technicians.admit_in(edit tx, by.owner(), dealer_id)
+    Technician { dealer }
+  }
+}
+
+// ## Logs and their shifts
+// The only way to these rows is through a Technician, and the library adds the condition on their
+// dealer to every statement. Staff have no way to them.
+
+pub type Logs {}
+
+Logs is tables.OfTenant {
+  Tenant = Dealer
+  name = "log"
+  tenant_column = "dealer_id"
+}
+
+pub Logs is row_ids.Table {
+  Key = Uuid
+  fn column() -> row_ids.Column { Logs.whole().ids_in("id") }
+}
+
+pub type Shifts {}
+
+Shifts is tables.OfTenant {
+  Tenant = Dealer
+  name = "shift"
+  tenant_column = "dealer_id"
+}
+
+pub fn Technician.logs(self) -> sql.Writable<Logs> { Logs.writable(@dealer) }
+pub fn Technician.shifts(self) -> sql.Writable<Shifts> { Shifts.writable(@dealer) }

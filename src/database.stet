@@ -41,5 +41,33 @@ pub Migrations is db.Schema {
         create index technician_by_dealer on technician (dealer_id)
         """,
     ),
+    db.step(
+      "create_shift",
+      """
+        create table log (
+          id uuid primary key default gen_random_uuid(),
+          dealer_id uuid not null references dealer,
+          uploaded_at timestamptz not null,
+          unique (dealer_id, id));
+        create table shift (
+          dealer_id uuid not null,
+          log_id uuid not null,
+          vin text not null,
+          engaged_at timestamptz not null,
+          from_gear integer not null,
+          to_gear integer not null,
+          slip_ms bigint not null check (slip_ms >= 0),
+          torque_phase_ms bigint not null check (torque_phase_ms >= 0),
+          verdict text not null check (verdict in ('flare', 'tie_up', 'harsh', 'normal')),
+          ratio numeric(8, 4) not null,
+          tolerance_rpm integer not null,
+          max_slip_ms bigint not null,
+          min_torque_phase_ms bigint not null,
+          max_torque_phase_ms bigint not null,
+          primary key (dealer_id, vin, engaged_at),
+          foreign key (dealer_id, log_id) references log (dealer_id, id) on delete cascade);
+        create index shift_by_log on shift (dealer_id, log_id)
+        """,
+    ),
   ]
 }

@@ -15,6 +15,7 @@ import ./accounts
 import ./database
 import ./dealers
 import ./gear_pairs
+import ./uploads
 
 // The role of the maker's staff. Technicians have role 0.
 const staff_role = 1
@@ -23,6 +24,7 @@ fn add_routes(edit router: http.Router<Text>) {
   accounts.add_routes(edit router)
   gear_pairs.add_routes(edit router)
   dealers.add_routes(edit router)
+  uploads.add_routes(edit router)
   router.health("/healthz", () => true)
 }
 

@@ -1,0 +1,141 @@
+import tasks
+import server/scenarios { Reply, TestClient, anonymous }
+import server/test_db
+import ./accounts { admin }
+import ./dealers { technician }
+import ./gear_pairs { calibration }
+import ./main { with_server }
+import ./measurement { Gear, Sample, Shift }
+
+with scenarios
+
+pub const sedan: Str = "1HGCM82633A004352"
+
+// Starts a server that has the same bounds for shifts from 1 to 2, and from 2 to 3.
+pub fn with_bounds(scene: fn()) {
+  with_server(() => {
+    staff = admin()
+    for pair in ["1/2", "2/3"] {
+      expect staff.put("/gear-pairs/{pair}", calibration()).status() == 204
+    }
+
+    scene()
+  })
+}
+
+// An upshift with these durations, which engages `second` seconds into its log.
+pub fn upshift(
+  second: Int,
+  slip_ms: Int = 0,
+  torque_phase_ms: Int = 150,
+  from_gear: Gear = 1,
+) -> Shift {
+  engaged_ms = second * 1000
+  samples: List<Sample> = [
+    Sample {
+      at_ms: engaged_ms,
+      input_rpm: if slip_ms > 0 { 2800 } else { 2500 },
+      output_rpm: 1000,
+    },
+    Sample { at_ms: engaged_ms + max(slip_ms, 1), input_rpm: 2500, output_rpm: 1000 },
+    Sample { at_ms: engaged_ms + 900, input_rpm: 1500, output_rpm: 1000 },
+  ]
+
+  Shift {
+    from_gear,
+    to_gear: from_gear + 1,
+    engaged_ms,
+    released_ms: engaged_ms + torque_phase_ms,
+    samples,
+  }
+}
+
+pub fn log_of(shifts: [Shift], vin: Str = sedan, started_at: Str = "2027-01-05T09:30:00Z") -> Text {
+  json.object().put("vin", vin).put("started_at", started_at).put("shifts", shifts).finish()
+}
+
+fn saved_shifts() -> Int { test_db.rows("select verdict from shift").size }
+
+test "an upload gives each shift its verdict" {
+  with_bounds(() => {
+    reply = technician("ann").post("/logs", log_of([
+      upshift(1, slip_ms: 51, torque_phase_ms: 300),
+      upshift(2, torque_phase_ms: 251),
+      upshift(3, torque_phase_ms: 79),
+      upshift(4, slip_ms: 50),
+    ]))
+
+    expect reply.status() == 201
+    expect reply.json_at("verdicts") == `["flare","tie_up","harsh","normal"]`
+    expect saved_shifts() == 4
+  })
+}
+
+test "only a technician may upload" {
+  with_bounds(() => {
+    expect anonymous().post("/logs", log_of([upshift(1)])).status() == 401
+    expect admin().post("/logs", log_of([upshift(1)])).status() == 403
+  })
+}
+
+test "a log whose clutch times are out of order is refused whole" {
+  with_bounds(() => {
+    ann = technician("ann")
+    released_early =
+      log_of([upshift(1), upshift(2)]).replace(`"released_ms":2150`, `"released_ms":1999`)
+    for log in [released_early, log_of([upshift(1), upshift(3), upshift(2)])] {
+      reply = ann.post("/logs", log)
+      expect reply.status() == 400 and reply.contains("clutch times are out of order")
+    }
+
+    expect saved_shifts() == 0
+  })
+}
+
+test "a log that has a gear pair with no bounds is refused whole" {
+  with_bounds(() => {
+    reply = technician("ann").post("/logs", log_of([upshift(1), upshift(2, from_gear: 3)]))
+    expect reply.status() == 422 and reply.contains("from gear 3 to gear 4")
+    expect saved_shifts() == 0
+  })
+}
+
+test "a shift can't get a second verdict, even from a log that starts at another time" {
+  with_bounds(() => {
+    ann = technician("ann")
+    expect ann.post("/logs", log_of([upshift(10)])).status() == 201
+    overlapping =
+      log_of([upshift(1), upshift(5, slip_ms: 99)], started_at: "2027-01-05T10:30:05+01:00")
+    expect ann.post("/logs", overlapping).status() == 409
+    expect saved_shifts() == 1 and test_db.rows("select id from log").size == 1
+  })
+}
+
+test "a dealer can't tell that another has uploaded the same log" {
+  with_bounds(() => {
+    for name in ["ann", "bo"] {
+      expect technician(name).post("/logs", log_of([upshift(1)])).status() == 201
+    }
+  })
+}
+
+test "when a log is uploaded three times at once, it's saved once" {
+  with_bounds(() => {
+    (ann, log) = (technician("ann"), log_of([upshift(1), upshift(2)]))
+    statuses = simulate(only: [], () => tasks.map_index(3, _ => ann.post("/logs", log).status()))
+    expect statuses.sorted() == [201, 409, 409]
+    expect saved_shifts() == 2
+  })
+}
+
+test "a log is saved whole or not at all, whatever fails, and a retry gets its verdicts" {
+  set_time_limit(120s)
+  with_bounds(() => {
+    ann = technician("ann").with_header("idempotency-key", "k")
+    log = log_of([upshift(1), upshift(2, slip_ms: 99)])
+    _ = simulate(() => ann.post("/logs", log))
+    expect saved_shifts() is 0 | 2
+    expect ann.post("/logs", log).json_at("verdicts") == `["normal","flare"]`
+    expect saved_shifts() == 2
+  })
+}
