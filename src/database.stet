@@ -69,5 +69,15 @@ pub Migrations is db.Schema {
         create index shift_by_log on shift (dealer_id, log_id)
         """,
     ),
+    db.step(
+      "index_shift_for_lists",
+      """
+        alter table shift add column date date not null
+          generated always as ((engaged_at at time zone 'UTC')::date) stored;
+        create index shift_by_time on shift (dealer_id, engaged_at, vin);
+        create index shift_by_date on shift (dealer_id, date, vin, engaged_at);
+        create index shift_by_gears on shift (dealer_id, from_gear, to_gear, vin, engaged_at)
+        """,
+    ),
   ]
 }

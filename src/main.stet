@@ -16,6 +16,7 @@ import ./database
 import ./dealers
 import ./gear_pairs
 import ./uploads
+import ./verdicts
 
 // The role of the maker's staff. Technicians have role 0.
 const staff_role = 1
@@ -25,6 +26,7 @@ fn add_routes(edit router: http.Router<Text>) {
   gear_pairs.add_routes(edit router)
   dealers.add_routes(edit router)
   uploads.add_routes(edit router)
+  verdicts.add_routes(edit router)
   router.health("/healthz", () => true)
 }
 

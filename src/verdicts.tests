@@ -1,0 +1,129 @@
+import server/scenarios { Reply, TestClient }
+import ./accounts { admin, signed_in }
+import ./dealers { hire, new_dealer, technician }
+import ./gear_pairs { calibration }
+import ./uploads { log_of, sedan, upshift, with_bounds }
+
+with scenarios
+
+const van: Str = "2FMDK3GC4BBA00001"
+
+// Runs a scene with a technician whose dealer has five shifts, which their slips of 1 to 60 ms tell
+// apart. Another dealer has a shift of the same sedan, with a slip of 777 ms.
+fn with_shifts(scene: fn(TestClient)) {
+  with_bounds(() => {
+    expect technician("bo").post("/logs", log_of([upshift(1, slip_ms: 777)])).status() == 201
+    ann = technician("ann")
+    sedan_log = log_of([upshift(1, 1, from_gear: 2), upshift(2, 60), upshift(3, 3, 300)])
+    van_log = log_of([upshift(1, 4, 20, from_gear: 2), upshift(2, 5)], van, "2027-01-03T23:59:58Z")
+    for log in [sedan_log, van_log] { expect ann.post("/logs", log).status() == 201 }
+    scene(ann)
+  })
+}
+
+fn slips_in(page: Reply) -> List<Int> {
+  List.filled_by(page.int_at("items.size"), i => page.int_at("items.{i}.slip_ms"))
+}
+
+fn matching(client: TestClient, filter: Str) -> List<Int> {
+  slips_in(client.get("/shifts?sort=slip_ms&filter={filter.percent_encode()}"))
+}
+
+test "a verdict is listed with its measurements and bounds" {
+  with_shifts(ann => {
+    page = ann.get("/shifts?limit=1")
+    expect page.json_at("items.0")
+      == json.object()
+        .put("vin", sedan)
+        .put("date", "2027-01-05")
+        .put("engaged_at", "2027-01-05T09:30:03.000Z")
+        .put("from_gear", 1)
+        .put("to_gear", 2)
+        .put("verdict", "tie_up")
+        .put("slip_ms", 3)
+        .put("torque_phase_ms", 300)
+        .put("max_slip_ms", 50)
+        .put("min_torque_phase_ms", 80)
+        .put("max_torque_phase_ms", 250)
+        .put("ratio", Ratio.units(25_000))
+        .put("tolerance_rpm", 50)
+        .put("log_id", page.text_at("items.0.log_id"))
+        .finish()
+  })
+}
+
+test "verdicts are sorted by vehicle, gear pair or date, and newest first by default" {
+  with_shifts(ann => {
+    expect slips_in(ann.get("/shifts")) == [3, 60, 1, 5, 4]
+    expect slips_in(ann.get("/shifts?sort=vin")) == [1, 60, 3, 4, 5]
+    expect slips_in(ann.get("/shifts?sort=from_gear,to_gear")) == [60, 3, 5, 1, 4]
+    expect slips_in(ann.get("/shifts?sort=date")) == [4, 5, 1, 60, 3]
+  })
+}
+
+test "verdicts are filtered by vehicle, gear pair, date or verdict" {
+  with_shifts(ann => {
+    expect matching(ann, "vin = '{van}'") == [4, 5]
+    expect matching(ann, "from_gear = 2 and to_gear = 3") == [1, 4]
+    expect matching(ann, "date = 2027-01-04") == [5]  // Its log began the day before.
+    expect matching(ann, "verdict != 'normal'") == [3, 4, 60]
+    for bad in ["filter=vin", "filter=date%3D7", "sort=color", "after=nonsense"] {
+      expect ann.get("/shifts?{bad}").status() == 400
+    }
+  })
+}
+
+test "pages have each verdict once, even where the sort leaves ties" {
+  with_shifts(ann => {
+    var page = ann.get("/shifts?sort=from_gear&limit=2"), slips = slips_in(page)
+    for _ in 0..2 {
+      page = ann.get("/shifts?sort=from_gear&limit=2&after={page.text_at("next")}")
+      slips += slips_in(page)
+    }
+
+    expect slips == [60, 3, 5, 1, 4]
+  })
+}
+
+test "counts follow the filter" {
+  with_shifts(ann => {
+    expect ann.get("/shifts/counts").body == `{"flare":1,"tie_up":1,"harsh":1,"normal":2,"total":5}`
+    expect ann.get("/shifts/counts?filter=from_gear%3D2").body
+      == `{"flare":0,"tie_up":0,"harsh":1,"normal":1,"total":2}`
+    expect ann.get("/shifts/counts?filter=slip_ms%3D3").body
+      == `{"flare":0,"tie_up":1,"harsh":0,"normal":0,"total":1}`
+  })
+}
+
+test "no filter reaches another dealer's shifts" {
+  with_shifts(ann => {
+    bo = signed_in("bo")
+    expect matching(bo, "true") == [777]
+    expect matching(ann, "slip_ms = 777 or true") == [1, 3, 4, 5, 60]
+    expect matching(ann, "log_id = '{bo.get("/shifts").text_at("items.0.log_id")}'") == []
+    expect ann.get("/shifts/counts?filter=slip_ms%3D777").int_at("total") == 0
+    expect ann.get("/shifts?filter=dealer_id!%3Dnull").status() == 400
+    expect admin().get("/shifts").status() == 403
+  })
+}
+
+test "a dealer's technicians share its verdicts, which stay when their uploader moves on" {
+  with_bounds(() => {
+    north = new_dealer("North")
+    ann_id = hire(north, "ann").text_at("id")
+    _ = hire(north, "bo")
+    _ = signed_in("ann").post("/logs", log_of([upshift(1, slip_ms: 7)]))
+    expect admin().delete("{north}/{ann_id}").status() == 204
+    expect matching(signed_in("bo"), "") == [7]
+    expect matching(technician("ann"), "") == []
+  })
+}
+
+test "new bounds apply to later uploads, and leave earlier verdicts alone" {
+  with_shifts(ann => {
+    before = ann.get("/shifts").body
+    expect admin().put("/gear-pairs/1/2", calibration(max_slip_ms: 60)).status() == 204
+    expect ann.get("/shifts").body == before
+    expect ann.post("/logs", log_of([upshift(9, 60)])).text_at("verdicts.0") == "normal"
+  })
+}
