@@ -1,4 +1,6 @@
-// Technicians list and count their dealer's verdicts, by a `filter` and a `sort` that they write.
+// Technicians list, count and export their dealer's verdicts. All three run the same query.
+import csv { Csv }
+import error
 import filters
 import json { Json }
 import sql { Row }
@@ -9,6 +11,7 @@ import server/db_query { column }
 import server/http
 import server/owned
 import server/row
+import server/sheets
 import server/verbs { Verbs }
 import ./access { Technician }
 import ./diagnosis { Verdict }
@@ -19,11 +22,12 @@ pub fn add_routes(edit router: http.Router<Text>) {
   router.with(http.Options { time_limit: 30s }, group => {
     group.query("GET /shifts", list)
     group.query("GET /shifts/counts", count)
+    group.read("GET /shifts.csv", export_sheet)
   })
 }
 
 // A shift's verdict, with the measurements and the bounds that led to it.
-data Entry is Json, Row {
+data Entry is Csv, Json, Row {
   vin: Text,
   date: Date,
   engaged_at: Moment,
@@ -92,4 +96,28 @@ fn count(technician: Technician, edit tx: Tx, search: Search) -> Counts {
       count(*) as total
     from {search.query(technician).rows<Entry>()}
     """))
+}
+
+// The sheet is built in memory, so that a client gets all of it or an error, and never a part.
+const max_export_rows = 100_000
+
+fn export_sheet(technician: Technician, search: Search) -> http.Response {
+  var sheet = csv.Writer.for_people(','), row_count = 0
+  sheet.write_header<Entry>()
+  db.each_batch(search.query(technician).select<Entry>(), entries => {
+    row_count += entries.size
+    if row_count > max_export_rows {
+      fail error.new(
+        422,
+        "An export can have {max_export_rows} shifts at most. Narrow the filter.",
+        code: "too_many_rows",
+      )
+    }
+
+    for entry in entries {
+      sheet.write_record(entry) catch _ { panic("each of an Entry's fields fits a cell") }
+    }
+  })
+
+  sheets.download("shifts.csv", sheet)
 }

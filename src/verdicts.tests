@@ -127,3 +127,33 @@ test "new bounds apply to later uploads, and leave earlier verdicts alone" {
     expect ann.post("/logs", log_of([upshift(9, 60)])).text_at("verdicts.0") == "normal"
   })
 }
+
+data Listed is Json { items: List<Entry> }
+
+test "an export has exactly the verdicts that the same search lists" {
+  with_shifts(ann => {
+    searches: [(Str, Int)] = [
+      ("", 5),
+      ("?sort=vin,-engaged_at", 5),
+      ("?filter=verdict!%3D'normal'&sort=-slip_ms", 3),
+      ("?filter=slip_ms%3D777", 0),
+    ]
+
+    for (search, size) in searches {
+      exported = csv.decode<Entry>(ann.get("/shifts.csv{search}").body, ',')
+      expect exported == json.decode<Listed>(ann.get("/shifts{search}").body).items
+      expect exported.size == size
+    }
+
+    expect ann.get("/shifts.csv").header("content-disposition").contains("attachment")
+    expect admin().get("/shifts.csv").status() == 403
+  })
+}
+
+test "an export keeps a spreadsheet from rounding a VIN that's all digits" {
+  with_bounds(() => {
+    ann = technician("ann")
+    _ = ann.post("/logs", log_of([upshift(1)], "12345678901234567"))
+    expect ann.get("/shifts.csv").body.contains("'12345678901234567")
+  })
+}
