@@ -15,6 +15,8 @@ pub fn add_routes(edit router: http.Router<Text>) {
   router.with(http.Options { max_body: 10 << 20, cpu: 2s }, group => {
     group.change("POST /logs", upload)
   })
+
+  router.change("DELETE /logs/:id", withdraw)
 }
 
 data NewShift is Row { log_id: Id<Logs>, shift: DiagnosedShift }
@@ -52,4 +54,10 @@ fn upload(technician: Technician, edit tx: Tx, log: shift_log.Log) -> Created<Up
   }
 
   Created(Uploaded { id: log_id, verdicts: shifts.map(shift => shift.verdict) })
+}
+
+// A shift can't be uploaded twice, so this is how to correct a log that has the wrong VIN, or was
+// judged by the wrong bounds. Its shifts go with it. Another dealer's log gets 404.
+fn withdraw(technician: Technician, edit tx: Tx, id: Id<Logs>) {
+  tx.must_change("delete from {technician.logs()} where id = {id}")
 }

@@ -139,3 +139,14 @@ test "a log is saved whole or not at all, whatever fails, and a retry gets its v
     expect saved_shifts() == 2
   })
 }
+
+test "only its own dealer can withdraw a log, and may then upload it again" {
+  with_bounds(() => {
+    (ann, log) = (technician("ann"), log_of([upshift(1), upshift(2)]))
+    id = ann.post("/logs", log).text_at("id")
+    _ = ann.post("/logs", log_of([upshift(3)]))
+    expect technician("bo").delete("/logs/{id}").status() == 404 and saved_shifts() == 3
+    expect ann.delete("/logs/{id}").status() == 204 and saved_shifts() == 1
+    expect ann.post("/logs", log).status() == 201 and saved_shifts() == 3
+  })
+}
