@@ -1,0 +1,48 @@
+import server/access_test { Customer }
+import server/request_search { Seed }
+import server/scenarios
+import ./accounts { admin, signed_in }
+import ./dealers { hire, new_dealer }
+import ./gear_pairs { calibration }
+import ./uploads { log_of, upshift, with_bounds }
+
+with scenarios
+
+fn set_up_dealer(name: Str) -> Customer {
+  (technicians, staff) = (new_dealer("{name}'s garage"), admin())
+  _ = staff.put("/gear-pairs/3/4", calibration())
+  _ = hire(technicians, name)
+  spare_id = hire(technicians, "{name}-spare").text_at("id")
+  technician = signed_in(name)
+
+  // A leak is recognized by the dealer's name, so that goes in the VIN.
+  vin = name.upper_ascii().first_bytes(17).pad_end(17, '0')
+  expect technician.post("/logs", log_of([upshift(1), upshift(2, slip_ms: 99)], vin)).status()
+    == 201
+  _ = technician.get("/shifts?after={technician.get("/shifts?limit=1").text_at("next")}")
+  for path in ["/shifts", "/shifts/counts", "/shifts.csv"] {
+    expect technician.get("{path}?filter=vin%3D'{vin}'&sort=date").status() == 200
+  }
+
+  Customer {
+    people: [technician],
+    staff: [staff],
+    staff_only: ["/dealers/*", "PUT /gear-pairs/*"],
+    leavers: [
+      (signed_in("{name}-spare"), staff.new_request("DELETE", "{technicians}/{spare_id}", "")),
+    ],
+  }
+}
+
+// This finds each route by itself, including any that's added later, and fails if one dealer can
+// see or change another's data. If it can't make a request work, send that route one in the set-up.
+// It can't recognize a leak in a reply that's all numbers, so verdicts.tests covers the counts.
+test "each route keeps dealers apart" {
+  set_time_limit(5m)
+  access_test.run(with_bounds, set_up_dealer, [:shared("GET /gear-pairs")])
+}
+
+test "no generated request causes a panic or a 500" (seed: Seed) {
+  set_time_limit(5m)
+  request_search.run(with_bounds, seed, set_up_dealer)
+}
