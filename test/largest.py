@@ -1,0 +1,113 @@
+#!/usr/bin/env python3
+"""Runs the built server on the largest logs and the largest export that its limits allow."""
+import csv
+import io
+import json
+import os
+import subprocess
+import time
+import urllib.error
+import urllib.parse
+import urllib.request
+from concurrent.futures import ThreadPoolExecutor
+
+MAX_BODY = 10 << 20
+MAX_EXPORT_ROWS = 100_000
+PASSWORD = "a password for this test"
+
+
+def call(method, path, token=None, body=None, status=200):
+    headers = {"content-type": "application/json"}
+    if token:
+        headers["authorization"] = "Bearer " + token
+    data = body if body is None or isinstance(body, bytes) else encode(body)
+    request = urllib.request.Request(os.environ["URL"] + path, data, headers, method=method)
+    start = time.monotonic()
+    try:
+        reply = urllib.request.urlopen(request, timeout=60)
+    except urllib.error.HTTPError as error:
+        reply = error
+    text = reply.read().decode("utf-8-sig")
+    print(f"{method} {path[:60]}: {reply.status} in {time.monotonic() - start:.2f} s")
+    assert reply.status == status, text[:500]
+    return json.loads(text) if "json" in reply.headers.get("content-type", "") else text
+
+
+def encode(value):
+    return json.dumps(value, separators=(",", ":")).encode()
+
+
+def log_in(name):
+    return call("POST", "/login", body={"name": name, "password": PASSWORD})["token"]
+
+
+def new_technician(admin, name):
+    dealer = call("POST", "/dealers", admin, {"name": name}, 201)["id"]
+    call("POST", f"/dealers/{dealer}/technicians", admin, {"name": name, "password": PASSWORD}, 201)
+    return log_in(name)
+
+
+def shift(engaged_ms, released_ms, times, input_rpm):
+    samples = [{"at_ms": at, "input_rpm": input_rpm, "output_rpm": 1} for at in times]
+    return {"from_gear": 1, "to_gear": 2, "engaged_ms": engaged_ms, "released_ms": released_ms,
+            "samples": samples}
+
+
+def log(vehicle, shifts):
+    """Returns a log's JSON, padded to the largest size that's allowed."""
+    body = encode({"vin": f"TEST{vehicle:013}", "started_at": "2027-01-05T09:30:00Z", "shifts": shifts})
+    assert len(body) <= MAX_BODY
+    return body.ljust(MAX_BODY)
+
+
+def check():
+    admin = log_in("admin")
+    call("PUT", "/gear-pairs/1/2", admin, {
+        "old_gear": {"ratio": 2.5, "tolerance_rpm": 0},
+        "bounds": {"max_slip_ms": 50, "min_torque_phase_ms": 1, "max_torque_phase_ms": 250},
+    }, 204)
+    ann, bo = new_technician(admin, "ann"), new_technician(admin, "bo")
+
+    # Two dealers at once upload logs that have about as many shifts as fit.
+    shifts = [shift(at, at + 1, [at, at + 1], 2) for at in range(0, 2 * 60_000, 2)]
+    with ThreadPoolExecutor() as pool:
+        replies = list(pool.map(lambda who: call("POST", "/logs", who, log(1, shifts), 201), [ann, bo]))
+    assert all(reply["verdicts"] == ["normal"] * 60_000 for reply in replies)
+    call("POST", "/logs", ann, log(2, shifts[:MAX_EXPORT_ROWS - 60_000]), 201)
+
+    rows = list(csv.DictReader(io.StringIO(call("GET", "/shifts.csv", ann))))
+    assert len({(row["vin"], row["engaged_at"]) for row in rows}) == len(rows) == MAX_EXPORT_ROWS
+
+    # One more shift, with about as many samples as fit, is too many for one export.
+    flare = call("POST", "/logs", ann, log(3, [shift(0, 100, range(0, 230_001), 3)]), 201)
+    assert flare["verdicts"] == ["flare"]
+    assert call("GET", "/shifts.csv", ann, status=422)["code"] == "too_many_rows"
+    flares = call("GET", "/shifts.csv?filter=" + urllib.parse.quote("verdict = 'flare'"), ann)
+    assert [row["slip_ms"] for row in csv.DictReader(io.StringIO(flares))] == ["230000"]
+
+    for sort in ["-engaged_at", "vin", "from_gear,to_gear", "-date", "-slip_ms"]:
+        assert len(call("GET", "/shifts?sort=" + sort, ann)["items"]) == 500
+    assert call("GET", "/shifts/counts", ann)["total"] == MAX_EXPORT_ROWS + 1
+
+    call("DELETE", "/logs/" + replies[0]["id"], ann, status=204)
+    assert call("GET", "/shifts/counts", ann)["total"] == MAX_EXPORT_ROWS + 1 - 60_000
+    assert call("GET", "/shifts/counts", bo)["total"] == 60_000
+
+
+def wait_until_up():
+    for _ in range(300):
+        try:
+            return urllib.request.urlopen(os.environ["URL"] + "/healthz", timeout=5)
+        except OSError:
+            time.sleep(0.1)
+    raise TimeoutError("the server didn't start")
+
+
+settings = {**os.environ, "ADMIN_NAME": "admin", "ADMIN_PASSWORD": PASSWORD}
+server = subprocess.Popen([os.environ["PROGRAM"]], env=settings)
+try:
+    wait_until_up()
+    check()
+finally:
+    server.terminate()
+    server.wait()
