@@ -26,3 +26,23 @@
 4. A duration is never negative.
 5. A log whose clutch times are out of order is refused, and none of it is saved.
 6. An export has exactly the verdicts that the same filter lists.
+
+## Other rules
+- A log is refused whole: with 400 if it's invalid, with 422 if one of its gear pairs has no bounds,
+  and with 409 if the dealer already has one of its shifts.
+- Two shifts are the same if they have the same VIN and their clutches engaged at the same moment.
+- A log lists its shifts in order, and each has to engage after the one before has released.
+- A log needs at least one shift. A shift needs two or more samples, each later than the one before,
+  which cover the time from its engagement to its release.
+- A VIN is 17 capital letters and digits. Its check digit isn't tested.
+- Gears are 1 to 99, so neutral and reverse aren't diagnosed. Speeds are 0 to 100,000 rpm. A ratio is
+  above 0 and up to 1,000, with four decimal places at most. A log starts in the years 1970 to 2999,
+  and may run for 30 days.
+- A shift's `date` is the day in UTC on which its clutch engaged.
+- A log's samples aren't kept. To judge it by new bounds, withdraw it and upload it again.
+- Any of a dealer's technicians may withdraw any of its logs.
+- An export that would have too many rows gets 422, and is never cut short.
+- A technician works for one dealer. Their logs stay with it when they're removed.
+- There's no password reset. Staff remove the technician and add them again.
+- No route shows staff any verdicts. But staff choose a new technician's first password, so they could
+  add an account for themselves at any dealer.
