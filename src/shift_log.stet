@@ -57,6 +57,20 @@ pub fn Log.diagnose(self, calibrations: Map<GearPair, Calibration>) -> List<Diag
     }
   }
 
+  // A shift's time is exactly when its clutch engaged, and nothing is rounded or clamped.
+  claim if succeeds {
+    every i, found in result {
+      found.engaged_at.micros() == @started_at.micros() + 1000 * @shifts[i].engaged_ms
+    }
+  }
+
+  // No two of a log's shifts are taken for the same one, which would have the log refused.
+  claim if succeeds {
+    every later in 0..result.size {
+      every earlier in 0..later { result[earlier].engaged_at < result[later].engaged_at }
+    }
+  }
+
   @shifts.map(shift => {
     gears = GearPair { from_gear: shift.from_gear, to_gear: shift.to_gear }
     calibration = calibrations.get(gears) else fail NoBounds { gears }

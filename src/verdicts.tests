@@ -73,6 +73,26 @@ test "verdicts are filtered by vehicle, gear pair, date or verdict" {
   })
 }
 
+test "a shift is dated by the moment in UTC that its clutch engaged, however odd that is" {
+  with_bounds(() => {
+    ann = technician("ann")
+    cases: [(Str, Int, Str)] = [
+      ("1970-01-01T00:00:00Z", 0, "1970-01-01T00:00:00.000Z"),
+      ("2027-01-05T00:30:00+01:00", 1, "2027-01-04T23:30:01.000Z"),
+      ("2028-02-28T23:59:58.999999Z", 1, "2028-02-28T23:59:59.999999Z"),
+      ("2028-02-28T23:59:59Z", 1, "2028-02-29T00:00:00.000Z"),
+      ("2999-12-31T23:59:59Z", 2_591_999, "3000-01-30T23:59:58.000Z"),
+    ]
+
+    for (started_at, second, engaged_at) in cases {
+      expect ann.post("/logs", log_of([upshift(second)], sedan, started_at)).status() == 201
+      newest = ann.get("/shifts?limit=1")
+      expect newest.text_at("items.0.engaged_at") == engaged_at
+      expect newest.text_at("items.0.date") == engaged_at.first_bytes(10)
+    }
+  })
+}
+
 test "pages have each verdict once, even where the sort leaves ties" {
   with_shifts(ann => {
     var page = ann.get("/shifts?sort=from_gear&limit=2"), slips = slips_in(page)
