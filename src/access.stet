@@ -106,5 +106,8 @@ Shifts is tables.OfTenant {
   tenant_column = "dealer_id"
 }
 
-pub fn Technician.logs(self) -> sql.Writable<Logs> { Logs.writable(@dealer) }
-pub fn Technician.shifts(self) -> sql.Writable<Shifts> { Shifts.writable(@dealer) }
+pub fn Technician.shifts(self) -> sql.Rows<Shifts> { Shifts.readable(@dealer) }
+
+// main.stet lists the functions that may call these two.
+pub fn Technician.writable_logs(self) -> sql.Writable<Logs> { Logs.writable(@dealer) }
+pub fn Technician.writable_shifts(self) -> sql.Writable<Shifts> { Shifts.writable(@dealer) }

@@ -11,6 +11,7 @@ import server/members
 import server/members_sql
 import server/session
 import server/session_sql
+import ./access { Technician }
 import ./accounts
 import ./database
 import ./dealers
@@ -20,6 +21,10 @@ import ./verdicts
 
 // The role of the maker's staff. Technicians have role 0.
 const staff_role = 1
+
+// Only an upload saves verdicts, so its claims cover them all. They only go when their log does.
+claim never uses Technician.writable_shifts except [uploads.upload]
+claim never uses Technician.writable_logs except [uploads.upload, uploads.withdraw]
 
 fn add_routes(edit router: http.Router<Text>) {
   accounts.add_routes(edit router)

@@ -1,15 +1,16 @@
 // Technicians upload logs, whose shifts are diagnosed and saved for their dealer.
 import error
 import json { Json }
-import sql { Row }
+import sql { OneOwner, Row }
 import server/db { Tx }
 import server/http { Created }
 import server/row
 import server/row_ids { Id }
 import server/verbs { Verbs }
-import ./access { CalibratedPair, Logs, Technician }
+import ./access { CalibratedPair, Logs, Shifts, Technician }
 import ./diagnosis { Verdict }
-import ./shift_log { DiagnosedShift, NoBounds }
+import ./measurement
+import ./shift_log { DiagnosedShift, GearPair, NoBounds }
 
 pub fn add_routes(edit router: http.Router<Text>) {
   router.with(http.Options { max_body: 10 << 20, cpu: 2s }, group => {
@@ -24,8 +25,43 @@ data NewShift is Row { log_id: Id<Logs>, shift: DiagnosedShift }
 // The verdicts are in the order of the log's shifts.
 data Uploaded is Json { id: Id<Logs>, verdicts: List<Verdict> }
 
+// Whether `found` has the log's shift `i`, measured and judged by the calibration that it holds.
+spec fn is_diagnosis_of(found: DiagnosedShift, log: shift_log.Log, i: Int) -> Bool {
+  if i < 0 or i >= log.shifts.size { return false }
+  shift = log.shifts[i]
+  found.vin == log.vin
+    and found.engaged_at.micros() == log.started_at.micros() + 1000 * shift.engaged_ms
+    and found.gears == GearPair { from_gear: shift.from_gear, to_gear: shift.to_gear }
+    and found.durations == measurement.measure(shift, found.calibration.old_gear)
+    and found.verdict == diagnosis.judge(found.durations, found.calibration.bounds)
+}
+
 // This is one transaction, so a log is saved whole or not at all.
 fn upload(technician: Technician, edit tx: Tx, log: shift_log.Log) -> Created<Uploaded> {
+  // It inserts one row for each shift, with the verdict that its durations and bounds give.
+  claim Tx.insert_all.calls.size <= 1
+  claim before Tx.insert_all<Shifts, OneOwner, NewShift>(_, _, items, _) {
+    items.size == log.shifts.size and every i, new in items { is_diagnosis_of(new.shift, log, i) }
+  }
+
+  // Those are the bounds and the ratio that it has just read for the shift's own gear pair.
+  claim before Tx.insert_all<Shifts, OneOwner, NewShift>(_, _, items, _) {
+    any Tx.all<CalibratedPair>(_, _) returned stored {
+      every new in items {
+        stored.has(CalibratedPair { gears: new.shift.gears, calibration: new.shift.calibration })
+      }
+    }
+  }
+
+  // It only succeeds if the database added every row, and then it replies with what it saved.
+  claim if succeeds {
+    any Tx.insert_all<Shifts, OneOwner, NewShift>(_, _, items, _) returned row_count {
+      row_count == log.shifts.size
+        and result.value.verdicts == items.map(new => new.shift.verdict)
+        and items.all(new => new.log_id == result.value.id)
+    }
+  }
+
   pairs = tx.all<CalibratedPair>("select * from {access.gear_pairs()}")
   shifts = log.diagnose(
     Map.of(pairs, pair => (pair.gears, pair.calibration))
@@ -39,12 +75,12 @@ fn upload(technician: Technician, edit tx: Tx, log: shift_log.Log) -> Created<Up
 
   log_id = row.required(
     tx.execute_one<Id<Logs>>(
-      "insert into {technician.logs()} (uploaded_at) values (now()) returning id"
+      "insert into {technician.writable_logs()} (uploaded_at) values (now()) returning id"
     )
   )
 
   added = tx.insert_all(
-    technician.shifts(),
+    technician.writable_shifts(),
     shifts.map(shift => NewShift { log_id, shift }),
     on_conflict: "(dealer_id, vin, engaged_at) do nothing",
   )
@@ -59,5 +95,5 @@ fn upload(technician: Technician, edit tx: Tx, log: shift_log.Log) -> Created<Up
 // A shift can't be uploaded twice, so this is how to correct a log that has the wrong VIN, or was
 // judged by the wrong bounds. Its shifts go with it. Another dealer's log gets 404.
 fn withdraw(technician: Technician, edit tx: Tx, id: Id<Logs>) {
-  tx.must_change("delete from {technician.logs()} where id = {id}")
+  tx.must_change("delete from {technician.writable_logs()} where id = {id}")
 }

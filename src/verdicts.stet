@@ -46,7 +46,7 @@ data Entry is Csv, Json, Row {
 
 fn shift_table(technician: Technician) -> db_query.Table {
   db_query.table(
-    technician.shifts().read_only(),
+    technician.shifts(),
     fields: [
       column("vin", :text),
       column("date", :date),
