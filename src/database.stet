@@ -1,5 +1,6 @@
 // The tables. Every statement in the program is checked against them.
 import server/db
+import server/db_rules
 import server/idempotency_sql
 import server/members_sql
 import server/session_sql
@@ -79,5 +80,23 @@ pub Migrations is db.Schema {
         create index shift_by_gears on shift (dealer_id, from_gear, to_gear, vin, engaged_at)
         """,
     ),
+    // This repeats `diagnosis.judge` on purpose. It reads the columns as they were saved, so it
+    // also catches a value that went into the wrong one.
+    db.step(
+      "check_shift_verdict",
+      """
+        alter table shift add constraint verdict_follows_from_bounds check (verdict = case
+          when slip_ms > max_slip_ms then 'flare'
+          when torque_phase_ms > max_torque_phase_ms then 'tie_up'
+          when torque_phase_ms < min_torque_phase_ms then 'harsh'
+          else 'normal' end) not valid
+        """,
+    ),
+    db.step(
+      "validate_shift_verdict",
+      "alter table shift validate constraint verdict_follows_from_bounds",
+    ),
+    // A verdict may already be in a warranty claim.
+    db_rules.on_update("verdict_is_final", "shift", "false"),
   ]
 }

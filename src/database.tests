@@ -1,0 +1,94 @@
+// The database's own rules, tried with statements that no route sends.
+import sql
+import server/scenarios
+import server/test_db
+import ./dealers { technician }
+import ./diagnosis { Bounds, Durations, Verdict }
+import ./main
+import ./uploads { log_of, upshift, with_bounds }
+
+with scenarios
+
+// Runs a scene in which a dealer has a log of two normal shifts.
+fn with_log(scene: fn()) {
+  with_bounds(() => {
+    expect technician("ann").post("/logs", log_of([upshift(1), upshift(2)])).status() == 201
+    scene()
+  })
+}
+
+// Returns why the database refused the statement, or none if it didn't.
+fn refusal_of(statement: sql.Statement) -> Text? {
+  with db.Pool = db.new_pool(), db.Db = test_db.of_scene() {
+    db.transaction(tx => tx.execute(statement)) catch failure { return "{failure.detail()}" }
+  }
+
+  none
+}
+
+fn is_refused_by(rule: Str, statement: sql.Statement) -> Bool {
+  refusal_of(statement) is some(refusal) and refusal.contains(rule)
+}
+
+// Saves a log of one shift, whose bounds are 50 ms of slip and a torque phase of 80 to 250 ms.
+fn add_log(slip_ms: Int, torque_phase_ms: Int, verdict: Verdict) -> sql.Statement {
+  """
+    with added as (
+      insert into log (dealer_id, uploaded_at) select id, now() from dealer returning *)
+    insert into shift (dealer_id, log_id, vin, engaged_at, from_gear, to_gear, slip_ms,
+      torque_phase_ms, verdict, ratio, tolerance_rpm,
+      max_slip_ms, min_torque_phase_ms, max_torque_phase_ms)
+    select dealer_id, id, id::text, now(), 1, 2, {slip_ms},
+      {torque_phase_ms}, {verdict.name}, 2.5, 50, 50, 80, 250
+    from added
+    """
+}
+
+test "the database takes the verdict that `judge` gives, and no other" {
+  bounds = Bounds { max_slip_ms: 50, min_torque_phase_ms: 80, max_torque_phase_ms: 250 }
+  with_log(() => {
+    for slip_ms in [50, 51] {
+      for torque_phase_ms in [79, 80, 250, 251] {
+        expected = diagnosis.judge(Durations { slip_ms, torque_phase_ms }, bounds)
+        for verdict in Verdict.all {
+          statement = add_log(slip_ms, torque_phase_ms, verdict)
+          if verdict == expected {
+            expect refusal_of(statement) is none
+          } else {
+            expect is_refused_by("verdict_follows_from_bounds", statement)
+          }
+        }
+      }
+    }
+  })
+}
+
+test "the database refuses a negative duration" {
+  with_log(() => {
+    expect is_refused_by("shift_slip_ms_check", add_log(-1, 150, :normal))
+    expect is_refused_by("shift_torque_phase_ms_check", add_log(0, -1, :harsh))
+  })
+}
+
+test "a saved shift can't be changed, even to one that's consistent" {
+  with_log(() => {
+    expect is_refused_by("verdict_is_final", "update shift set slip_ms = 99, verdict = 'flare'")
+  })
+}
+
+test "a database that already has verdicts takes the rules" {
+  rows: [Sql] = [
+    """
+      insert into dealer (name) values ('North');
+      insert into log (dealer_id, uploaded_at) select id, now() from dealer;
+      insert into shift (dealer_id, log_id, vin, engaged_at, from_gear, to_gear, slip_ms,
+        torque_phase_ms, verdict, ratio, tolerance_rpm,
+        max_slip_ms, min_torque_phase_ms, max_torque_phase_ms)
+      select dealer_id, id, 'V', now(), 1, 2, 51, 300, 'flare', 2.5, 50, 50, 80, 250 from log
+      """,
+  ]
+  first_release = Migrations.steps[..8]
+  test_db.run(main.main, first_release, inserts: rows, () => {
+    expect is_refused_by("verdict_is_final", "update shift set slip_ms = 52")
+  })
+}
