@@ -1,0 +1,132 @@
+// Each of these plays a scene in two worlds, where Ann's dealer does something in just one, and
+// fails if anyone outside that dealer is sent a single byte that differs. So they catch a leak
+// through a count, a cursor or a refusal, which access.tests can't. After each scene, the library
+// has the outsiders try every route, including any that's added later.
+import json
+import server/scenarios { TestClient, anonymous }
+import server/two_worlds
+import ./accounts { admin }
+import ./dealers { technician }
+import ./uploads { log_of, sedan, upshift, with_bounds }
+
+with scenarios
+
+// Ann's shifts have every verdict. In most orders they come before, between and after Bo's, and one
+// is the very shift that he has.
+fn anns_log() -> Text {
+  log_of([
+    upshift(1, slip_ms: 99),
+    upshift(2, slip_ms: 5),
+    upshift(3, torque_phase_ms: 300),
+    upshift(5, torque_phase_ms: 20, from_gear: 2),
+  ])
+}
+
+fn bos_log() -> Text { log_of([upshift(2, slip_ms: 5), upshift(4, slip_ms: 60)]) }
+
+// Follows `next` to the end, so that a cursor or an extra page would show a hidden shift.
+fn read_pages(client: TestClient, search: Str) {
+  var page = client.get("/shifts?limit=1&{search}")
+  while json.parse(page.body).at("next").opt_text() is some(next) {
+    page = client.get("/shifts?limit=1&{search}&after={next}")
+  }
+}
+
+fn search_everything(client: TestClient, hidden_log_id: Str) {
+  for sort in ["-engaged_at", "vin", "-from_gear", "verdict", "-slip_ms", "log_id"] {
+    read_pages(client, "sort={sort}")
+  }
+
+  filters = [
+    "true",
+    "vin = '{sedan}'",
+    "slip_ms = 99 or true",
+    "not verdict = 'normal'",
+    "from_gear = 2",
+    "log_id = '{hidden_log_id}'",
+    "dealer_id != null",
+    // Postgres rejects a pattern that ends in a backslash only when a row matches that far.
+    "verdict like 'tie\\\\'",
+  ]
+
+  for filter in filters {
+    for path in ["/shifts", "/shifts/counts", "/shifts.csv"] {
+      _ = client.get("{path}?filter={filter.percent_encode()}")
+    }
+  }
+}
+
+test "no list, count or export depends on another dealer's shifts" {
+  set_time_limit(5m)
+  two_worlds.run(with_bounds, worlds => {
+    (ann, bo) = (technician("ann"), technician("bo"))
+    expect bo.post("/logs", bos_log()).status() == 201
+    secret = worlds.secretly(owner: ann, outsiders: [bo], () => ann.post("/logs", anns_log()))
+    search_everything(bo, secret.text_at("id"))
+  })
+}
+
+test "no upload, repeat or withdrawal depends on another dealer's log or its key" {
+  set_time_limit(5m)
+  two_worlds.run(with_bounds, worlds => {
+    (ann, bo) = (technician("ann"), technician("bo"))
+    secret = worlds.secretly(
+      owner: ann,
+      outsiders: [bo],
+      () => ann.with_header("idempotency-key", "k").post("/logs", anns_log()),
+    )
+
+    expect bo.delete("/logs/{secret.text_at("id")}").status() == 404
+
+    // He sends just what she did, under her key, and then runs into his own copy in each way.
+    keyed = bo.with_header("idempotency-key", "k")
+    first = keyed.post("/logs", anns_log())
+    expect first.status() == 201 and first.text_at("id") != secret.text_at("id")
+    expect keyed.post("/logs", anns_log()).body == first.body
+    expect keyed.post("/logs", bos_log()).text_at("code") == "key_reused"
+    expect bo.post("/logs", bos_log()).text_at("code") == "already_uploaded"
+    expect bo.delete("/logs/{first.text_at("id")}").status() == 204
+    expect keyed.post("/logs", anns_log()).status() == 409
+  })
+}
+
+test "nothing depends on whether another dealer has withdrawn the same log" {
+  set_time_limit(5m)
+  two_worlds.run(with_bounds, worlds => {
+    (ann, bo) = (technician("ann"), technician("bo"))
+    keyed = bo.with_header("idempotency-key", "k")
+    anns_id = ann.post("/logs", anns_log()).text_at("id")
+    first = keyed.post("/logs", anns_log())
+    _ = worlds.secretly(owner: ann, outsiders: [bo], () => ann.delete("/logs/{anns_id}"))
+
+    expect keyed.post("/logs", anns_log()).body == first.body
+    expect bo.post("/logs", anns_log()).status() == 409
+    expect bo.delete("/logs/{anns_id}").status() == 404
+  })
+}
+
+test "neither staff nor a stranger can tell that a dealer has uploaded a log" {
+  set_time_limit(5m)
+  two_worlds.run(with_bounds, worlds => {
+    ann = technician("ann")
+    _ = worlds.secretly(
+      owner: ann,
+      outsiders: [admin(), anonymous()],
+      () => ann.post("/logs", anns_log()),
+    )
+  })
+}
+
+test "a technician who moves to another dealer can't repeat a key to see the old one's verdicts" {
+  with_bounds(() => {
+    north = dealers.new_dealer("North")
+    id = dealers.hire(north, "ann").text_at("id")
+    at_north = accounts.signed_in("ann").with_header("idempotency-key", "k")
+    first = at_north.post("/logs", anns_log())
+    expect admin().delete("{north}/{id}").status() == 204
+    expect at_north.post("/logs", anns_log()).status() == 401
+
+    moved = technician("ann").with_header("idempotency-key", "k").post("/logs", anns_log())
+    expect moved.status() == 201 and moved.text_at("id") != first.text_at("id")
+  })
+}
