@@ -8,3 +8,8 @@ limits src/main.stet
   // One file says which rows a statement can reach. Plain SQL could reach any dealer's.
   only src/access may use server/tables
   nobody may use db.unchecked
+
+  // An opt-out could read across dealers too. These two only reach accounts.
+  only src/access may use tables.any_owner_references
+  only src/dealers may use members_sql.member_names
+  nobody may use other opt-outs

@@ -74,6 +74,12 @@ pub Technician is verbs.Caller<Text> {
   checks = ["technician"]
 
   fn admit(take by: SignedIn<Text>, _given: (), edit tx: Tx) -> Technician {
+    // Nobody gets in unless the library has found their own account among a dealer's technicians.
+    claim if succeeds { tables.Admits.admit_in<Technicians> returned _ }
+    claim before tables.Admits.admit_in<Technicians>(_, member, _, _) {
+      any SignedIn<Text>.owner(caller) returned me { me.id == member.id and caller.id == by.id }
+    }
+
     dealer_id = tx.one<Text>("select dealer_id from {Technicians.rows_naming(by.owner())}")
       else fail error.forbidden("Only a dealer's technician may do this.")
     (dealer, _) = Technicians.admit_in(edit tx, by.owner(), dealer_id)

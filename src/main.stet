@@ -3,6 +3,7 @@
 
 import cores
 import settings
+import sql
 import system
 import server/config
 import server/db { Db }
@@ -21,6 +22,21 @@ import ./verdicts
 
 // The role of the maker's staff. Technicians have role 0.
 const staff_role = 1
+
+// These are the only ways to the tables that access.stet declares. So a shift is only reached
+// through a Technician, and never by staff. Before you add one, see what it could give away.
+claim never uses sql.any_owned except [
+  Technician.admit,
+  Technician.shifts,
+  Technician.writable_logs,
+  Technician.writable_shifts,
+  access.Dealers.column,
+  access.Logs.column,
+  access.dealers_for_staff,
+  access.gear_pairs,
+  access.gear_pairs_for_staff,
+  access.technicians_for_staff,
+]
 
 // Only an upload saves verdicts, so its claims cover them all. They only go when their log does.
 claim never uses Technician.writable_shifts except [uploads.upload]
