@@ -4,11 +4,16 @@ import ./main { with_server }
 
 with scenarios
 
-// A torque phase of 80 to 250 ms is acceptable.
-pub fn calibration(ratio: Str = "2.5", max_slip_ms: Int = 50) -> Text {
+pub fn calibration(
+  ratio: Str = "2.5",
+  tolerance_rpm: Int = 50,
+  max_slip_ms: Int = 50,
+  torque_phase_ms: (Int, Int) = (80, 250),
+) -> Text {
   """
-    \{"old_gear": \{"ratio": {ratio}, "tolerance_rpm": 50},
-    "bounds": \{"max_slip_ms": {max_slip_ms}, "min_torque_phase_ms": 80, "max_torque_phase_ms": 250}}
+    \{"old_gear": \{"ratio": {ratio}, "tolerance_rpm": {tolerance_rpm}},
+    "bounds": \{"max_slip_ms": {max_slip_ms},
+    "min_torque_phase_ms": {torque_phase_ms.0}, "max_torque_phase_ms": {torque_phase_ms.1}}}
     """
 }
 
@@ -16,7 +21,7 @@ test "staff set a gear pair's bounds, and can replace them" {
   with_server(() => {
     staff = admin()
     expect staff.put("/gear-pairs/2/1", calibration("1.5")).status() == 204
-    expect staff.put("/gear-pairs/1/2", calibration("3")).status() == 204
+    expect staff.put("/gear-pairs/1/2", calibration("3", 10, 20, (30, 40))).status() == 204
     expect staff.put("/gear-pairs/1/2", calibration("4.7143", max_slip_ms: 70)).status() == 204
 
     pairs = staff.get("/gear-pairs")

@@ -71,6 +71,56 @@ test "an upload gives each shift its verdict" {
   })
 }
 
+// The pairs share an old gear, share a new gear or are each other's reverse, and no two have a
+// number in common. They all get the same recording.
+test "each shift is measured and judged by what's stored for its own gear pair" {
+  with_server(() => {
+    staff = admin()
+    pairs: [(Gear, Gear, Text)] = [
+      (1, 2, calibration("2.5", 10, 400, (80, 250))),
+      (1, 3, calibration("2.6", 120, 30, (81, 251))),
+      (2, 1, calibration("1.4", 12, 160, (151, 252))),
+      (2, 3, calibration("1.9", 13, 500, (83, 149))),
+    ]
+
+    var shifts = List<Shift>()
+    for i, (from_gear, to_gear, stored) in pairs {
+      expect staff.put("/gear-pairs/{from_gear}/{to_gear}", stored).status() == 204
+      engaged_ms = i * 1000
+      speeds: [(Int, Int)] = [(0, 2800), (40, 2700), (100, 2000), (200, 1500), (900, 1500)]
+      samples = speeds.map(((after_ms, input_rpm)) => {
+        Sample { at_ms: engaged_ms + after_ms, input_rpm, output_rpm: 1000 }
+      })
+
+      shifts.push(Shift { from_gear, to_gear, engaged_ms, released_ms: engaged_ms + 150, samples })
+    }
+
+    reply = technician("ann").post("/logs", log_of(shifts))
+    expect reply.json_at("verdicts") == `["normal","flare","harsh","tie_up"]`
+
+    // The downshift would be a flare if its slip went on after the release.
+    saved = test_db.rows("""
+      select concat_ws(' ', from_gear, to_gear, slip_ms, torque_phase_ms, verdict,
+        ratio, tolerance_rpm, max_slip_ms, min_torque_phase_ms, max_torque_phase_ms)
+      from shift order by engaged_at
+      """)
+    expect saved.map(columns => columns[0] else "") == [
+      "1 2 100 150 normal 2.5000 10 400 80 250",
+      "1 3 40 150 flare 2.6000 120 30 81 251",
+      "2 1 150 150 harsh 1.4000 12 160 151 252",
+      "2 3 200 150 tie_up 1.9000 13 500 83 149",
+    ]
+  })
+}
+
+test "a downshift doesn't borrow the bounds of the upshift between the same gears" {
+  with_bounds(() => {
+    reply =
+      technician("ann").post("/logs", log_of([Shift { ..upshift(1), from_gear: 2, to_gear: 1 }]))
+    expect reply.status() == 422 and reply.contains("from gear 2 to gear 1")
+  })
+}
+
 test "only a technician may upload" {
   with_bounds(() => {
     expect anonymous().post("/logs", log_of([upshift(1)])).status() == 401
@@ -125,6 +175,26 @@ test "when a log is uploaded three times at once, it's saved once" {
     statuses = simulate(only: [], () => tasks.map_index(3, _ => ann.post("/logs", log).status()))
     expect statuses.sorted() == [201, 409, 409]
     expect saved_shifts() == 2
+  })
+}
+
+test "a log that's uploaded while its bounds change is judged wholly by the old or the new" {
+  with_bounds(() => {
+    (ann, staff) = (technician("ann"), admin())
+    replies = simulate(only: [], () => tasks.map_index(2, i => {
+      if i == 0 {
+        return staff.put("/gear-pairs/1/2", calibration(max_slip_ms: 99))
+      }
+
+      ann.post("/logs", log_of([upshift(1, slip_ms: 60), upshift(2, slip_ms: 60)]))
+    }))
+
+    expect replies.map(reply => reply.status()) == [204, 201]
+    saved = test_db.rows("select distinct max_slip_ms || ' ' || verdict from shift")
+    expect (
+      replies[1].json_at("verdicts"),
+      saved.map(columns => columns[0] else "").join(", "),
+    ) is (`["flare","flare"]`, "50 flare") | (`["normal","normal"]`, "99 normal")
   })
 }
 
