@@ -1,0 +1,254 @@
+// Runs generated actions on the server and on a plain list of rows, and compares them after each.
+// The model is written from README.md and NOTES.md, and calls none of the program's own code.
+import json { Json }
+import server/scenarios { TestClient, kill, start }
+import ./accounts { admin }
+import ./dealers { technician }
+import ./gear_pairs { calibration }
+import ./main { with_server }
+
+with scenarios
+
+// ## What's generated
+// Each has only a few values, so that durations often equal their bounds, and logs often overlap.
+
+type Dealer = ann | bo
+
+table Vehicle | vin: Str {
+  sedan       | "1HGCM82633A004352"
+  van         | "2FMDK3GC4BBA00001"
+}
+
+table Pair | from_gear: Int | to_gear: Int {
+  up       | 1              | 2
+  down     | 2              | 1
+  skip     | 1              | 3
+  next     | 2              | 3
+}
+
+type Few = Int where 0 <= it <= 3
+
+// The output shaft always runs at 1,000 rpm, so these allow 2,000 to 2,600 rpm in.
+data Stored { ratio_step: Few, tolerance_step: Few, max_slip_ms: Few, min_ms: Few, spread_ms: Few }
+
+// The input shaft's speed is sampled each millisecond, from 2,000 rpm up in steps of 200.
+data Planned { pair: Pair, torque_phase_ms: Few, speed_steps: [Few; 6] }
+type Plans = List<Planned> where 1 <= it.size <= 3
+
+// Its shifts are a second apart, and it starts up to three seconds after `first_start`.
+data Upload { dealer: Dealer, vehicle: Vehicle, start_second: Few, shifts: Plans }
+
+const first_start = Moment.from_seconds(1_799_193_598)  // two seconds before midnight
+
+type Flaw = released_early | overlaps_previous
+
+type Action =
+  | set_bounds(Pair, Stored)
+  | upload(Upload)
+  | upload_out_of_order(Upload, Flaw)
+  | withdraw(Dealer, Few)
+  | crash
+
+type Actions = List<Action> where it.size <= 10
+
+// ## What's sent
+
+fn Stored.body(self) -> Text {
+  calibration(
+    "2.{@ratio_step}",
+    100 * @tolerance_step,
+    @max_slip_ms,
+    (@min_ms, @min_ms + @spread_ms),
+  )
+}
+
+data SentSample { at_ms: Int, input_rpm: Int, output_rpm: Int = 1000 }
+
+data SentShift {
+  from_gear: Int,
+  to_gear: Int,
+  engaged_ms: Int,
+  released_ms: Int,
+  samples: List<SentSample>,
+}
+
+data SentLog is Json { vin: Text, started_at: Moment, shifts: List<SentShift> }
+
+// The first sample is taken a millisecond before the clutch engages.
+fn Planned.sent(self, first_ms: Int) -> SentShift {
+  SentShift {
+    from_gear: @pair.from_gear,
+    to_gear: @pair.to_gear,
+    engaged_ms: first_ms + 1,
+    released_ms: first_ms + 1 + @torque_phase_ms,
+    samples: List.filled_by(6, i => {
+      SentSample { at_ms: first_ms + i, input_rpm: 2000 + 200 * @speed_steps[i] }
+    }),
+  }
+}
+
+fn Upload.sent(self) -> SentLog {
+  SentLog {
+    vin: @vehicle.vin,
+    started_at: first_start + Duration.from_seconds(@start_second),
+    shifts: List.filled_by(@shifts.size, i => @shifts[i].sent(1000 * i)),
+  }
+}
+
+// Adds a last shift that has the flaw.
+fn Upload.sent_with(self, flaw: Flaw) -> SentLog {
+  var log = @sent()
+  previous_ms = log.shifts[log.shifts.size - 1].released_ms
+  var last = @shifts[0].sent(if flaw == :overlaps_previous { previous_ms - 1 } else { 9000 })
+  if flaw == :released_early { last.released_ms = last.engaged_ms - 1 }
+  log.shifts.push(last)
+  log
+}
+
+// ## The model
+
+type Ratio = Decimal(4)
+
+data Listed is Json {
+  vin: Text,
+  date: Text,
+  engaged_at: Moment,
+  from_gear: Int,
+  to_gear: Int,
+  verdict: Text,
+  slip_ms: Int,
+  torque_phase_ms: Int,
+  max_slip_ms: Int,
+  min_torque_phase_ms: Int,
+  max_torque_phase_ms: Int,
+  ratio: Ratio,
+  tolerance_rpm: Int,
+  log_id: Text,
+}
+
+fn expected_row(log: SentLog, shift: SentShift, stored: Stored) -> Listed {
+  allowed_rpm = 2000 + 100 * stored.ratio_step + 100 * stored.tolerance_step
+  slip_ms = shift.samples[..5].count(sample => {
+    sample.input_rpm > allowed_rpm
+      and (shift.to_gear > shift.from_gear or sample.at_ms < shift.released_ms)
+  })
+
+  torque_phase_ms = shift.released_ms - shift.engaged_ms
+  var verdict = "normal"
+  if torque_phase_ms < stored.min_ms { verdict = "harsh" }
+  if torque_phase_ms > stored.min_ms + stored.spread_ms { verdict = "tie_up" }
+  if slip_ms > stored.max_slip_ms { verdict = "flare" }
+
+  engaged_at = log.started_at + Duration.from_ms(shift.engaged_ms)
+  Listed {
+    vin: log.vin,
+    date: "{engaged_at}".first_bytes(10),
+    engaged_at,
+    from_gear: shift.from_gear,
+    to_gear: shift.to_gear,
+    verdict,
+    slip_ms,
+    torque_phase_ms,
+    max_slip_ms: stored.max_slip_ms,
+    min_torque_phase_ms: stored.min_ms,
+    max_torque_phase_ms: stored.min_ms + stored.spread_ms,
+    ratio: Ratio.units(20_000 + 1000 * stored.ratio_step),
+    tolerance_rpm: 100 * stored.tolerance_step,
+    log_id: "",
+  }
+}
+
+// `clients` and `rows` have an item for each dealer. `log_ids` keeps those that were withdrawn.
+type Model {
+  staff: TestClient,
+  clients: [TestClient; 2],
+  stored: Map<Pair, Stored> = Map(),
+  rows: [List<Listed>; 2] = [[], []],
+  log_ids: List<Text> = [],
+}
+
+fn Model.set_bounds(edit self, pair: Pair, stored: Stored) {
+  expect @staff.put("/gear-pairs/{pair.from_gear}/{pair.to_gear}", stored.body()).status() == 204
+  @stored[pair] = stored
+}
+
+fn Model.upload(edit self, upload: Upload) {
+  log = upload.sent()
+  reply = @clients[Int(upload.dealer)].post("/logs", json.encode(log))
+  var new_rows = List<Listed>()
+  for i, planned in upload.shifts {
+    stored = @stored.get(planned.pair) else {
+      expect reply.status() == 422
+      return
+    }
+
+    new_rows.push(expected_row(log, log.shifts[i], stored))
+  }
+
+  edit rows = @rows[Int(upload.dealer)]
+  if new_rows.any(new => rows.any(row => row.vin == new.vin and row.engaged_at == new.engaged_at)) {
+    expect reply.status() == 409
+    return
+  }
+
+  expect reply.status() == 201
+  expect reply.json_at("verdicts") == json.encode(new_rows.map(row => row.verdict))
+  log_id = reply.text_at("id")
+  for row in new_rows { rows.push(Listed { ..row, log_id }) }
+  @log_ids.push(log_id)
+}
+
+fn Model.withdraw(edit self, dealer: Dealer, nth_newest: Few) {
+  log_id = @log_ids.reversed().get(nth_newest) else return
+  edit rows = @rows[Int(dealer)]
+  status = if rows.any(row => row.log_id == log_id) { 204 } else { 404 }
+  expect @clients[Int(dealer)].delete("/logs/{log_id}").status() == status
+  rows.retain(row => row.log_id != log_id)
+}
+
+fn Model.act(edit self, action: Action) {
+  match action {
+    :set_bounds(pair, stored) => @set_bounds(pair, stored)
+    :upload(upload) => @upload(upload)
+    :upload_out_of_order(upload, flaw) => {
+      reply = @clients[Int(upload.dealer)].post("/logs", json.encode(upload.sent_with(flaw)))
+      expect reply.status() == 400 and reply.contains("clutch times are out of order")
+    }
+    :withdraw(dealer, nth_newest) => @withdraw(dealer, nth_newest)
+    :crash => {
+      kill()
+      start([])
+    }
+  }
+}
+
+fn Model.compare(self) {
+  for i, client in @clients {
+    listed = json.decode<List<Listed>>(client.get("/shifts?sort=vin,engaged_at").json_at("items"))
+    expect listed == @rows[i].sorted_by(row => (row.vin[..], row.engaged_at))
+
+    counts = client.get("/shifts/counts")
+    expect counts.int_at("total") == listed.size
+    for verdict in ["flare", "tie_up", "harsh", "normal"] {
+      expect counts.int_at(verdict) == listed.count(row => row.verdict == verdict)
+    }
+  }
+}
+
+// So that most actions have something to act on, it starts with bounds for all but the last pair,
+// and with two uploads.
+test "the server agrees with a plain list of each dealer's verdicts" (
+  first_bounds: [Stored; 3],
+  first_uploads: [Upload; 2],
+  actions: Actions,
+) {
+  set_time_limit(5m)
+  with_server(() => {
+    var model = Model { staff: admin(), clients: [technician("ann"), technician("bo")] }
+    for i, stored in first_bounds { model.set_bounds(Pair.all[i], stored) }
+    for action in first_uploads.map(upload => Action.upload(upload)) + actions {
+      model.act(action)
+      model.compare()
+    }
+  })
+}
