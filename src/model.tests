@@ -1,5 +1,6 @@
 // Runs generated actions on the server and on a plain list of rows, and compares them after each.
 // The model is written from README.md and NOTES.md, and calls none of the program's own code.
+import csv { Csv }
 import json { Json }
 import server/scenarios { TestClient, kill, start }
 import ./accounts { admin }
@@ -107,9 +108,9 @@ fn Upload.sent_with(self, flaw: Flaw) -> SentLog {
 
 // ## The model
 
-type Ratio = Decimal(4)
+pub type Ratio = Decimal(4)
 
-data Listed is Json {
+pub data Listed is Csv, Json {
   vin: Text,
   date: Text,
   engaged_at: Moment,

@@ -30,7 +30,8 @@ def call(method, path, token=None, body=None, status=200):
     text = reply.read().decode("utf-8-sig")
     print(f"{method} {path[:60]}: {reply.status} in {time.monotonic() - start:.2f} s")
     assert reply.status == status, text[:500]
-    return json.loads(text) if "json" in reply.headers.get("content-type", "") else text
+    is_json = "json" in reply.headers.get("content-type", "")
+    return json.loads(text, parse_float=str) if is_json else text
 
 
 def encode(value):
@@ -60,6 +61,20 @@ def log(vehicle, shifts):
     return body.ljust(MAX_BODY)
 
 
+def listed(token, search):
+    """Returns the shifts on all of a search's pages, with each value as an export has it."""
+    rows, after = [], ""
+    while after is not None:
+        page = call("GET", f"/shifts?{search}&after={after}", token)
+        rows += [{name: str(value) for name, value in item.items()} for item in page["items"]]
+        after = page.get("next")
+    return rows
+
+
+def exported(token, search=""):
+    return list(csv.DictReader(io.StringIO(call("GET", "/shifts.csv?" + search, token))))
+
+
 def check():
     admin = log_in("admin")
     call("PUT", "/gear-pairs/1/2", admin, {
@@ -75,15 +90,20 @@ def check():
     assert all(reply["verdicts"] == ["normal"] * 60_000 for reply in replies)
     call("POST", "/logs", ann, log(2, shifts[:MAX_EXPORT_ROWS - 60_000]), 201)
 
-    rows = list(csv.DictReader(io.StringIO(call("GET", "/shifts.csv", ann))))
+    rows = exported(ann)
     assert len({(row["vin"], row["engaged_at"]) for row in rows}) == len(rows) == MAX_EXPORT_ROWS
+
+    # This export is read in many batches and its list in many pages, and the sort is all ties.
+    search = urllib.parse.urlencode({"filter": "engaged_at < 2027-01-05T09:30:10Z", "sort": "-verdict"})
+    rows = exported(ann, search)
+    assert len(rows) == 10_000 and rows == listed(ann, search)
 
     # One more shift, with about as many samples as fit, is too many for one export.
     flare = call("POST", "/logs", ann, log(3, [shift(0, 100, range(0, 230_001), 3)]), 201)
     assert flare["verdicts"] == ["flare"]
     assert call("GET", "/shifts.csv", ann, status=422)["code"] == "too_many_rows"
-    flares = call("GET", "/shifts.csv?filter=" + urllib.parse.quote("verdict = 'flare'"), ann)
-    assert [row["slip_ms"] for row in csv.DictReader(io.StringIO(flares))] == ["230000"]
+    flares = exported(ann, "filter=" + urllib.parse.quote("verdict = 'flare'"))
+    assert [row["slip_ms"] for row in flares] == ["230000"]
 
     for sort in ["-engaged_at", "vin", "from_gear,to_gear", "-date", "-slip_ms"]:
         assert len(call("GET", "/shifts?sort=" + sort, ann)["items"]) == 500
