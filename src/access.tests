@@ -36,7 +36,9 @@ fn set_up_dealer(name: Str) -> Customer {
 
 // This finds each route by itself, including any that's added later, and fails if one dealer can
 // see or change another's data. If it can't make a request work, send that route one in the set-up.
-// It can't recognize a leak in a reply that's all numbers, so verdicts.tests covers the counts.
+// It prints two notes that no set-up can quiet, and privacy.tests covers both cases:
+// - The counts are all numbers, so they can't have a dealer's name in them.
+// - It makes "two `samples`" by sending one sample twice, which has to be refused.
 test "each route keeps dealers apart" {
   set_time_limit(5m)
   access_test.run(with_bounds, set_up_dealer, [:shared("GET /gear-pairs")])

@@ -7,7 +7,7 @@ import server/scenarios { TestClient, anonymous }
 import server/two_worlds
 import ./accounts { admin }
 import ./dealers { technician }
-import ./uploads { log_of, sedan, upshift, with_bounds }
+import ./uploads { log_of, sedan, two_sample_upshift, upshift, with_bounds }
 
 with scenarios
 
@@ -16,13 +16,13 @@ with scenarios
 fn anns_log() -> Text {
   log_of([
     upshift(1, slip_ms: 99),
-    upshift(2, slip_ms: 5),
+    two_sample_upshift(2),
     upshift(3, torque_phase_ms: 300),
     upshift(5, torque_phase_ms: 20, from_gear: 2),
   ])
 }
 
-fn bos_log() -> Text { log_of([upshift(2, slip_ms: 5), upshift(4, slip_ms: 60)]) }
+fn bos_log() -> Text { log_of([two_sample_upshift(2), upshift(4, slip_ms: 60)]) }
 
 // Follows `next` to the end, so that a cursor or an extra page would show a hidden shift.
 fn read_pages(client: TestClient, search: Str) {

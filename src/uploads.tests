@@ -50,6 +50,12 @@ pub fn upshift(
   }
 }
 
+// A normal upshift that has as few samples as are allowed.
+pub fn two_sample_upshift(second: Int) -> Shift {
+  shift = upshift(second)
+  Shift { ..shift, samples: [shift.samples[0], shift.samples[2]] }
+}
+
 pub fn log_of(shifts: [Shift], vin: Str = sedan, started_at: Str = "2027-01-05T09:30:00Z") -> Text {
   json.object().put("vin", vin).put("started_at", started_at).put("shifts", shifts).finish()
 }
@@ -118,6 +124,15 @@ test "a downshift doesn't borrow the bounds of the upshift between the same gear
     reply =
       technician("ann").post("/logs", log_of([Shift { ..upshift(1), from_gear: 2, to_gear: 1 }]))
     expect reply.status() == 422 and reply.contains("from gear 2 to gear 1")
+  })
+}
+
+test "two samples are enough, but not the same one twice" {
+  with_bounds(() => {
+    (ann, log) = (technician("ann"), log_of([two_sample_upshift(1)]))
+    instant = log.replace("1150", "1000").replace("1900", "1000")
+    expect ann.post("/logs", instant).contains("each sample has to be later than the one before")
+    expect ann.post("/logs", log).json_at("verdicts") == `["normal"]`
   })
 }
 
