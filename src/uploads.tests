@@ -1,8 +1,8 @@
 import tasks
 import server/scenarios { Reply, TestClient, anonymous }
 import server/test_db
-import ./accounts { admin }
-import ./dealers { technician }
+import ./accounts { admin, signed_in }
+import ./dealers { hire, new_dealer, technician }
 import ./gear_pairs { calibration }
 import ./main { with_server }
 import ./measurement { Gear, Sample, Shift }
@@ -136,6 +136,38 @@ test "two samples are enough, but not the same one twice" {
   })
 }
 
+test "the largest numbers that are allowed are saved exactly, and larger ones are refused" {
+  month_ms = 2_592_000_000
+  with_server(() => {
+    (ann, staff) = (technician("ann"), admin())
+    for ratio in ["1000.0001", "2.50001"] {
+      expect staff.put("/gear-pairs/98/99", calibration(ratio)).status() == 400
+    }
+
+    largest = calibration("1000", 99_999, month_ms - 1, (month_ms, month_ms))
+    expect staff.put("/gear-pairs/98/99", largest).status() == 204
+    samples: List<Sample> = [
+      Sample { at_ms: 0, input_rpm: 100_000, output_rpm: 0 },
+      Sample { at_ms: month_ms, input_rpm: 0, output_rpm: 100_000 },
+    ]
+
+    log = log_of([
+      Shift { from_gear: 98, to_gear: 99, engaged_ms: 0, released_ms: month_ms, samples },
+    ])
+    for (field, most) in [(`"to_gear":`, 99), (`"input_rpm":`, 100_000), (`"at_ms":`, month_ms)] {
+      expect ann.post("/logs", log.replace("{field}{most}", "{field}{most + 1}")).status() == 400
+    }
+
+    expect ann.post("/logs", log).json_at("verdicts") == `["flare"]`
+    listed = ann.get("/shifts")
+    for field in ["slip_ms", "torque_phase_ms", "min_torque_phase_ms", "max_torque_phase_ms"] {
+      expect listed.int_at("items.0.{field}") == month_ms
+    }
+
+    expect listed.json_at("items.0.ratio") == "1000.0000"
+  })
+}
+
 test "only a technician may upload" {
   with_bounds(() => {
     expect anonymous().post("/logs", log_of([upshift(1)])).status() == 401
@@ -190,6 +222,39 @@ test "when a log is uploaded three times at once, it's saved once" {
     statuses = simulate(only: [], () => tasks.map_index(3, _ => ann.post("/logs", log).status()))
     expect statuses.sorted() == [201, 409, 409]
     expect saved_shifts() == 2
+  })
+}
+
+test "of two overlapping logs that colleagues send at once, just one is saved, and all of it" {
+  with_bounds(() => {
+    north = new_dealer("North")
+    for name in ["ann", "bo"] { expect hire(north, name).status() == 201 }
+    senders = [signed_in("ann"), signed_in("bo"), technician("cy")]
+    logs = [[1, 2], [2, 3], [2, 4]].map(seconds => log_of(seconds.map(second => upshift(second))))
+    statuses =
+      simulate(only: [], () => tasks.map_index(3, i => senders[i].post("/logs", logs[i]).status()))
+
+    // Cy works for another dealer, so theirs make no difference to his.
+    expect statuses is [201, 409, 201] | [409, 201, 201]
+    expect saved_shifts() == 4 and test_db.rows("select id from log").size == 2
+  })
+}
+
+test "nobody sees part of a log that's being saved or withdrawn" {
+  with_bounds(() => {
+    ann = technician("ann")
+    id = ann.post("/logs", log_of([upshift(1), upshift(2)])).text_at("id")
+    replies = simulate(only: [], () => tasks.map_index(4, i => match i {
+      0 => ann.delete("/logs/{id}")
+      1 => ann.post("/logs", log_of([upshift(3), upshift(4), upshift(5)]))
+      2 => ann.get("/shifts/counts")
+      else => ann.get("/shifts.csv")
+    }))
+
+    expect replies.map(reply => reply.status()) == [204, 201, 200, 200]
+    expect replies[2].int_at("total") is 0 | 2 | 3 | 5
+    expect replies[3].body.count(sedan) is 0 | 2 | 3 | 5
+    expect saved_shifts() == 3
   })
 }
 
