@@ -2,7 +2,7 @@
 import error
 import json { Json }
 import sql { OneOwner, Row }
-import server/db { Tx }
+import server/db { Db, Tx }
 import server/http { Created }
 import server/row
 import server/row_ids { Id }
@@ -38,8 +38,11 @@ spec fn is_diagnosis_of(found: DiagnosedShift, log: shift_log.Log, i: Int) -> Bo
 
 // This is one transaction, so a log is saved whole or not at all.
 fn upload(technician: Technician, edit tx: Tx, log: shift_log.Log) -> Created<Uploaded> {
+  // It writes twice at most: once for the log's row, and once for its shifts'.
+  claim never uses Db.write except [Tx.execute_one, Tx.insert_all]
+  claim Tx.execute_one.calls.size <= 1 and Tx.insert_all.calls.size <= 1
+
   // It inserts one row for each shift, with the verdict that its durations and bounds give.
-  claim Tx.insert_all.calls.size <= 1
   claim before Tx.insert_all<Shifts, OneOwner, NewShift>(_, _, items, _) {
     items.size == log.shifts.size and every i, new in items { is_diagnosis_of(new.shift, log, i) }
   }
