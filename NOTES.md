@@ -19,18 +19,21 @@
    here there's one set of ratios and bounds for the whole network.
 
 ## Rules that must always hold
-1. No dealer ever sees another dealer's vehicles, in a list, a count or an export.
+1. No dealer ever sees another dealer's vehicles, in a list, a count or an export. No reply to a
+   dealer depends on another dealer's logs, not even a refusal.
 2. Each shift gets exactly one verdict. Where several apply, flare comes first, then tie-up, then
    harsh.
 3. A verdict depends only on the shift's measured durations and the bounds for its gear pair.
 4. A duration is never negative.
 5. A log whose clutch times are out of order is refused, and none of it is saved.
 6. An export has exactly the verdicts that the same filter lists.
+7. A saved verdict never changes. It only goes when its whole log is withdrawn.
 
 ## Other rules
 - A log is refused whole: with 400 if it's invalid, with 422 if one of its gear pairs has no bounds,
   and with 409 if the dealer already has one of its shifts.
-- Two shifts are the same if they have the same VIN and their clutches engaged at the same moment.
+- Two shifts are the same if they have the same VIN and their clutches engaged at the same moment,
+  to the microsecond.
 - A log lists its shifts in order, and each has to engage after the one before has released.
 - A log needs at least one shift. A shift needs two or more samples, each later than the one before,
   which cover the time from its engagement to its release.
@@ -41,6 +44,7 @@
 - A shift's `date` is the day in UTC on which its clutch engaged.
 - A log's samples aren't kept. To judge it by new bounds, withdraw it and upload it again.
 - Any of a dealer's technicians may withdraw any of its logs.
+- An export puts `'` before a VIN that a spreadsheet would take for a number.
 - An export that would have too many rows gets 422, and is never cut short.
 - A technician works for one dealer. Their logs stay with it when they're removed.
 - There's no password reset. Staff remove the technician and add them again.

@@ -87,15 +87,41 @@ reply.
   within their bounds.
 - Slip and the torque phase are as defined above. Neither is negative, or longer than the shift's
   samples last.
+- A shift's `engaged_at` is exactly `started_at` plus its `engaged_ms`, and no two of a log's shifts
+  get the same one.
 - The log's clutch times are all in order. That follows from the checks below.
+- An upload gives the database one row for each shift, which holds that diagnosis, by the ratio and
+  bounds that it has just read for the shift's own gear pair. It only succeeds if the database says
+  that it added them all, and then its reply has those rows' verdicts, in order.
+- A caller is only let in as a technician after the library has looked up their own account among a
+  dealer's technicians, and found it.
 
-**Checked at run time:** each log's ranges, and the order of its clutch times and samples, as it's
-read. The database also refuses a negative duration, and a second verdict for a dealer's shift.
+The proofs stop at the calls of the database library. They don't see what a statement reads or
+writes, or that a refused upload is rolled back, and they don't say that a valid upload succeeds.
+
+**Checked by the compiler,** for any route that's added later too:
+- Logs and shifts are only reached through a technician's three methods in src/access.stet, which
+  add their dealer's condition, and through the library's check that a repeated upload's log still
+  exists. src/main.stet lists every function that may open a table there, and package.stet rules out
+  unchecked SQL.
+- Only an upload writes to the shifts, and only an upload or a withdrawal writes to the logs.
+
+**Checked at run time:**
+- Each log's ranges, and the order of its clutch times and samples, as it's read.
+- The database refuses a verdict that doesn't follow from the durations and bounds in its row, any
+  update of a saved shift, a negative duration, and a second verdict for a dealer's shift. It doesn't
+  count a log's shifts, so another program could add or delete one.
 
 **Only tested:**
-- No dealer sees or changes another's shifts. Each statement on them gets its dealer's condition from
-  src/access.stet, and a test tries each route as another dealer and as a removed technician.
-- Loading the bounds, saving the verdicts and reading them back. That includes a log being saved
-  whole or not at all through crashes and lost replies, and once if it's sent several times at once.
-- Filters, sorting, pages and counts, and that an export matches its list.
+- No dealer sees or changes another's shifts. src/access.tests tries each route as another dealer and
+  as a removed technician. src/privacy.tests runs the server with and without one dealer's upload or
+  withdrawal, and expects everyone else to be sent the same bytes, including counts, a page's `next`,
+  refusals and repeats of an `idempotency-key`. How long a reply takes isn't compared, and it can
+  depend on other dealers' data.
+- Storing and loading the bounds, accepting a valid log, reading its verdicts and dates back, and
+  withdrawing it. src/model.tests compares those with a plain model, on generated actions.
+- A log is saved whole or not at all through crashes and lost replies, and once if it's sent several
+  times at once. Nobody reads part of one.
+- Filters, sorting, pages and counts, and that an export matches its list. src/searches.tests tries
+  generated searches on every field, and test/largest.py compares the two on 10,000 shifts.
 - Signing in, and what's only for staff.
