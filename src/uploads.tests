@@ -127,6 +127,25 @@ test "a downshift doesn't borrow the bounds of the upshift between the same gear
   })
 }
 
+// A smooth run through three gears. First gear turns the input shaft faster than second allows, so
+// the second shift would be a flare if the start of the recording were taken for its slip.
+test "a smooth shift isn't called a flare for the speeds of the gear before" {
+  speeds: [(Int, Int)] = [(1000, 2500), (1400, 1500), (3000, 1500), (3400, 1000)]
+  samples = speeds.map(((at_ms, input_rpm)) => Sample { at_ms, input_rpm, output_rpm: 1000 })
+  (first, second) = (Shift { ..upshift(1), samples }, Shift { ..upshift(3, from_gear: 2), samples })
+  with_bounds(() => {
+    expect admin().put("/gear-pairs/2/3", calibration("1.5")).status() == 204
+    ann = technician("ann")
+    refused = ann.post("/logs", log_of([first, second]))
+    expect refused.status() == 422 and refused.text_at("code") == "overlapping_samples"
+    expect refused.contains("shifts[1]") and saved_shifts() == 0
+
+    // The first shift's samples still run on into the second, where they add no slip.
+    trimmed = log_of([first, Shift { ..second, samples: copy samples[1..] }])
+    expect ann.post("/logs", trimmed).json_at("verdicts") == `["normal","normal"]`
+  })
+}
+
 test "two samples are enough, but not the same one twice" {
   with_bounds(() => {
     (ann, log) = (technician("ann"), log_of([two_sample_upshift(1)]))
