@@ -50,7 +50,7 @@ fn Shift.slip_ends_ms(self) -> Milliseconds {
 }
 
 // The slip between sample `i` and the next.
-spec fn slip_after(shift: Shift, old_gear: OldGear, i: Int) -> Int {
+pub spec fn slip_after(shift: Shift, old_gear: OldGear, i: Int) -> Int {
   if i < 0 or i + 1 >= shift.samples.size { return 0 }
   (start, end) = (shift.samples[i].at_ms, shift.samples[i + 1].at_ms)
   if not old_gear.is_outrun(shift.samples[i]) { return 0 }

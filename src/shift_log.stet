@@ -37,6 +37,21 @@ pub data DiagnosedShift {
 
 pub data NoBounds { gears: GearPair }
 
+// Whether all of shift `i`'s slip comes after the shift before it has released, and before the next
+// engages. At any other time, the log itself says that the vehicle was in another gear or shift.
+spec fn has_only_its_own_slip(log: Log, i: Int, old_gear: OldGear) -> Bool {
+  if i < 0 or i >= log.shifts.size { return false }
+  shift = log.shifts[i]
+  every k, sample in shift.samples {
+    if measurement.slip_after(shift, old_gear, k) > 0 {
+      (i == 0 or log.shifts[i - 1].released_ms <= sample.at_ms)
+        and (i + 1 == log.shifts.size
+          or sample.at_ms + measurement.slip_after(shift, old_gear, k)
+            <= log.shifts[i + 1].engaged_ms)
+    }
+  }
+}
+
 pub fn Log.diagnose(self, calibrations: Map<GearPair, Calibration>) -> List<DiagnosedShift>
     uses nothing {
   // It only refuses a log that has a gear pair with no bounds.
@@ -55,6 +70,11 @@ pub fn Log.diagnose(self, calibrations: Map<GearPair, Calibration>) -> List<Diag
         and found.durations == measurement.measure(@shifts[i], found.calibration.old_gear)
         and found.verdict == diagnosis.judge(found.durations, found.calibration.bounds)
     }
+  }
+
+  // No shift is blamed for how fast the input shaft ran in another gear, or during another shift.
+  claim if succeeds {
+    every i, found in result { has_only_its_own_slip(self, i, found.calibration.old_gear) }
   }
 
   // A shift's time is exactly when its clutch engaged, and nothing is rounded or clamped.
