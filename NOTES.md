@@ -28,10 +28,11 @@
 5. A log whose clutch times are out of order is refused, and none of it is saved.
 6. An export has exactly the verdicts that the same filter lists.
 7. A saved verdict never changes. It only goes when its whole log is withdrawn.
+8. No shift is blamed for slip from before the previous one released, or after the next engaged.
 
 ## Other rules
-- A log is refused whole: with 400 if it's invalid, with 422 if one of its gear pairs has no bounds,
-  and with 409 if the dealer already has one of its shifts.
+- A log is refused whole: with 400 if it's invalid, with 422 if one of its gear pairs has no bounds
+  or it would break rule 8, and with 409 if the dealer already has one of its shifts.
 - Two shifts are the same if they have the same VIN and their clutches engaged at the same moment,
   to the microsecond.
 - A log lists its shifts in order, and each has to engage after the one before has released.

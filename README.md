@@ -45,7 +45,8 @@ A log's times are whole milliseconds since `started_at`, and its speeds are whol
   when the old gear's releases.
 - **Slip** is the total time for which `input_rpm > output_rpm × ratio + tolerance_rpm`, with the old
   gear's ratio. Each sample holds until the next. A downshift's slip ends at `released_ms`. Every
-  sample that's sent with a shift is counted, so leave out those of the shifts around it.
+  sample that's sent with a shift is counted, so leave out those of the shifts around it. A log is
+  refused if a shift would slip before the previous one has released, or after the next has engaged.
 
 The verdict is the first of these that applies:
 
@@ -82,7 +83,9 @@ reply.
 ## What's proved, and what isn't
 **Proved,** for every log that has been read and any bounds:
 - Diagnosing a log gives each shift exactly one verdict, from its own durations and the bounds that
-  were passed in for its gear pair, and from nothing else. It fails only if a pair has no bounds.
+  were passed in for its gear pair, and from nothing else.
+- No shift is blamed for slip from before the previous one released, or after the next engaged.
+  Diagnosing a log fails if one would be, or if a pair has no bounds, and never otherwise.
 - That verdict is the first in the table that applies. It's normal exactly when both durations are
   within their bounds.
 - Slip and the torque phase are as defined above. Neither is negative, or longer than the shift's

@@ -82,3 +82,23 @@ pub fn measure(shift: Shift, old_gear: OldGear) -> Durations uses nothing {
 
   Durations { slip_ms, torque_phase_ms: shift.released_ms - shift.engaged_ms }
 }
+
+// Whether any of the time that `measure` counts as slip is before `start_ms`, or after `end_ms`.
+pub fn Shift.slips_outside(self, old_gear: OldGear, start_ms: Int, end_ms: Int) -> Bool {
+  claim result == not every i, sample in @samples {
+    if slip_after(self, old_gear, i) > 0 {
+      start_ms <= sample.at_ms and sample.at_ms + slip_after(self, old_gear, i) <= end_ms
+    }
+  }
+
+  for i in 0..@samples.size - 1 {
+    (from_ms, to_ms) = (@samples[i].at_ms, min(@samples[i + 1].at_ms, @slip_ends_ms()))
+    if from_ms < to_ms
+        and (from_ms < start_ms or to_ms > end_ms)
+        and old_gear.is_outrun(@samples[i]) {
+      return true
+    }
+  }
+
+  false
+}

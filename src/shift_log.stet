@@ -37,6 +37,9 @@ pub data DiagnosedShift {
 
 pub data NoBounds { gears: GearPair }
 
+// This shift's samples reach into the shift before or after it, and would count as slip there.
+pub data OverlappingSamples { shift_index: Int }
+
 // Whether all of shift `i`'s slip comes after the shift before it has released, and before the next
 // engages. At any other time, the log itself says that the vehicle was in another gear or shift.
 spec fn has_only_its_own_slip(log: Log, i: Int, old_gear: OldGear) -> Bool {
@@ -54,10 +57,12 @@ spec fn has_only_its_own_slip(log: Log, i: Int, old_gear: OldGear) -> Bool {
 
 pub fn Log.diagnose(self, calibrations: Map<GearPair, Calibration>) -> List<DiagnosedShift>
     uses nothing {
-  // It only refuses a log that has a gear pair with no bounds.
-  claim fails == @shifts.any(shift => {
-    not calibrations.has(GearPair { from_gear: shift.from_gear, to_gear: shift.to_gear })
-  })
+  // It only refuses a log if a gear pair has no bounds, or if a shift's slip isn't all its own.
+  claim succeeds == every i, shift in @shifts {
+    calibrations.get(GearPair { from_gear: shift.from_gear, to_gear: shift.to_gear })
+        is some(stored)
+      and has_only_its_own_slip(self, i, stored.old_gear)
+  }
 
   // Each shift gets exactly one verdict, from its own durations and its own gear pair's bounds.
   claim if succeeds { result.size == @shifts.size }
@@ -91,7 +96,7 @@ pub fn Log.diagnose(self, calibrations: Map<GearPair, Calibration>) -> List<Diag
     }
   }
 
-  @shifts.map(shift => {
+  diagnosed = @shifts.map(shift => {
     gears = GearPair { from_gear: shift.from_gear, to_gear: shift.to_gear }
     calibration = calibrations.get(gears) else fail NoBounds { gears }
     durations = measurement.measure(shift, calibration.old_gear)
@@ -104,6 +109,18 @@ pub fn Log.diagnose(self, calibrations: Map<GearPair, Calibration>) -> List<Diag
       verdict: diagnosis.judge(durations, calibration.bounds),
     }
   })
+
+  // Cutting such samples off wouldn't do. The input shaft takes a while to slow down after an
+  // upshift has released, and that would still pass for the next shift's slip.
+  for i, shift in @shifts {
+    start_ms = if i > 0 { @shifts[i - 1].released_ms } else { 0 }
+    end_ms = if i + 1 < @shifts.size { @shifts[i + 1].engaged_ms } else { Int.max_value() }
+    if shift.slips_outside(diagnosed[i].calibration.old_gear, start_ms, end_ms) {
+      fail OverlappingSamples { shift_index: i }
+    }
+  }
+
+  diagnosed
 }
 
 // In a log that's accepted, each clutch time is in order with every other, and not just the next.

@@ -56,6 +56,22 @@ test "a gear pair with no bounds gets no verdict" {
   }
 }
 
+// The middle one of three shifts slips from `start_ms` to `end_ms`. The shift before it releases at
+// 200 ms, and the one after it engages at 3,000 ms.
+fn diagnose_slipping(start_ms: Milliseconds, end_ms: Milliseconds) -> List<Int> {
+  speeds: [(Int, Int)] = [(0, 2000), (start_ms, 2001), (end_ms, 2000), (9000, 2000)]
+  samples = speeds.map(((at_ms, input_rpm)) => Sample { at_ms, input_rpm, output_rpm: 1000 })
+  middle = Shift { ..upshift(2, 1500, 1600), samples }
+  log = read_log([upshift(1, 0, 200), middle, upshift(1, 3000, 3200)]) else panic("it's valid")
+  log.diagnose(calibrations()).map(shift => shift.durations.slip_ms)
+}
+
+test "a shift may slip from the previous release to the next engagement, and no further" {
+  expect diagnose_slipping(200, 3000) == [0, 2800, 0]
+  expect diagnose_slipping(199, 3000) fails OverlappingSamples { shift_index: 1 }
+  expect diagnose_slipping(200, 3001) fails OverlappingSamples { shift_index: 1 }
+}
+
 test "a shift has to engage after the previous one has released" {
   expect read_log([upshift(1, 100, 200), upshift(2, 201, 300)]) is not none
   expect read_log([upshift(1, 100, 200), upshift(2, each(0, 100, 199, 200), 300)]) is none

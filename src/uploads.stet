@@ -10,7 +10,7 @@ import server/verbs { Verbs }
 import ./access { CalibratedPair, Logs, Shifts, Technician }
 import ./diagnosis { Verdict }
 import ./measurement
-import ./shift_log { DiagnosedShift, GearPair, NoBounds }
+import ./shift_log { DiagnosedShift, GearPair, NoBounds, OverlappingSamples }
 
 pub fn add_routes(edit router: http.Router<Text>) {
   router.with(http.Options { max_body: 10 << 20, cpu: 2s }, group => {
@@ -66,14 +66,19 @@ fn upload(technician: Technician, edit tx: Tx, log: shift_log.Log) -> Created<Up
   }
 
   pairs = tx.all<CalibratedPair>("select * from {access.gear_pairs()}")
-  shifts = log.diagnose(
-    Map.of(pairs, pair => (pair.gears, pair.calibration))
-  ) catch NoBounds { gears } {
-    fail error.new(
-      422,
-      "No bounds are stored for a shift from gear {gears.from_gear} to gear {gears.to_gear}.",
-      code: "no_bounds",
-    )
+  shifts = log.diagnose(Map.of(pairs, pair => (pair.gears, pair.calibration))) catch refusal {
+    match refusal {
+      NoBounds { gears } => fail error.new(
+        422,
+        "No bounds are stored for a shift from gear {gears.from_gear} to gear {gears.to_gear}.",
+        code: "no_bounds",
+      )
+      OverlappingSamples { shift_index } => fail error.new(
+        422,
+        "shifts[{shift_index}] has samples from another shift's time, which would count as slip. Leave them out.",
+        code: "overlapping_samples",
+      )
+    }
   }
 
   log_id = row.required(
