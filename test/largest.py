@@ -1,9 +1,11 @@
 #!/usr/bin/env python3
 """Runs the built server on the largest logs and the largest export that its limits allow."""
 import csv
+import http.client
 import io
 import json
 import os
+import select
 import subprocess
 import time
 import urllib.error
@@ -75,6 +77,22 @@ def exported(token, search=""):
     return list(csv.DictReader(io.StringIO(call("GET", "/shifts.csv?" + search, token))))
 
 
+def check_slow_searches(searcher, bystander):
+    """Sends more slow searches than the server has database connections, and then hangs up."""
+    search = urllib.parse.quote(" or ".join(f"vin contains 'Z{n}'" for n in range(490)))
+    address = urllib.parse.urlsplit(os.environ["URL"]).netloc
+    connections = [http.client.HTTPConnection(address) for _ in range(32)]
+    for connection in connections:
+        connection.request("GET", "/shifts/counts?filter=" + search,
+                           headers={"authorization": "Bearer " + searcher})
+    time.sleep(1)
+    call("GET", "/shifts?limit=1", bystander)
+    ended, _, _ = select.select([connection.sock for connection in connections], [], [], 0)
+    assert not ended, "another dealer had to wait for these searches"
+    for connection in connections:
+        connection.close()
+
+
 def check():
     admin = log_in("admin")
     call("PUT", "/gear-pairs/1/2", admin, {
@@ -108,6 +126,7 @@ def check():
     for sort in ["-engaged_at", "vin", "from_gear,to_gear", "-date", "-slip_ms"]:
         assert len(call("GET", "/shifts?sort=" + sort, ann)["items"]) == 500
     assert call("GET", "/shifts/counts", ann)["total"] == MAX_EXPORT_ROWS + 1
+    check_slow_searches(ann, bo)
 
     call("DELETE", "/logs/" + replies[0]["id"], ann, status=204)
     assert call("GET", "/shifts/counts", ann)["total"] == MAX_EXPORT_ROWS + 1 - 60_000
