@@ -1,0 +1,62 @@
+import tasks
+import server/db
+import server/scenarios { TestClient, set_peer, wait }
+import server/test_db
+import ./accounts { try_login }
+import ./dealers { technician }
+import ./uploads { log_of, upshift, with_bounds }
+
+with scenarios
+
+// All that a technician can make slow, by what they send or by how much they've saved.
+type Work = list | count | export | upload | withdraw
+
+// Does the work for the nth time, and expects it to succeed.
+fn Work.run(self, client: TestClient, n: Int, log_ids: [Text]) {
+  match self {
+    :list => expect client.get("/shifts").status() == 200
+    :count => expect client.get("/shifts/counts").status() == 200
+    :export => expect client.get("/shifts.csv").status() == 200
+    :upload => expect client.post("/logs", log_of([upshift(1000 + n)])).status() == 201
+    :withdraw => expect client.delete("/logs/{log_ids[n]}").status() == 204
+  }
+}
+
+// A statement takes no time in a scene, unless it waits for a lock. A transaction can't sleep, so
+// this one passes the time in round trips.
+fn lock_shifts_for(time: Duration) {
+  set_peer("sql", :slow(20ms))
+  end = Clock.now() + time
+  with db.Pool = db.new_pool(), db.Db = test_db.of_scene() {
+    db.transaction(tx => {
+      tx.execute("lock table shift")
+      while Clock.now() < end { _ = tx.one<Int>("select 1") }
+    })
+  }
+}
+
+// This is more than the server has connections to the database.
+const flood_size = 20
+
+test "while one technician has much slow work, others are answered, and it's all done in the end" {
+  set_time_limit(5m)
+  work = each(Work.all)
+  with_bounds(() => {
+    (ann, bo) = (technician("ann"), technician("bo"))
+    log_ids = List.filled_by(flood_size, n => ann.post("/logs", log_of([upshift(n)])).text_at("id"))
+    _ = tasks.all(
+      () => lock_shifts_for(5s),
+      () => {
+        wait(1s)
+        tasks.map_index(flood_size, n => work.run(ann, n, log_ids))
+      },
+      () => {
+        wait(2s)
+        start = Clock.now()
+        expect bo.get("/gear-pairs").status() == 200
+        expect try_login("bo", "bo's password").status() == 200
+        expect Clock.now() - start < 1s
+      },
+    )
+  })
+}
