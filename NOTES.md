@@ -29,6 +29,7 @@
 6. An export has exactly the verdicts that the same filter lists.
 7. A saved verdict never changes. It only goes when its whole log is withdrawn.
 8. No shift is blamed for slip from before the previous one released, or after the next engaged.
+9. One account can't take all of the database's connections, and so shut other dealers out.
 
 ## Other rules
 - A log is refused whole: with 400 if it's invalid, with 422 if one of its gear pairs has no bounds

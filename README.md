@@ -80,6 +80,9 @@ and a `sort` such as `vin,-date`, where a minus sign means descending. For anoth
 `next` as `after`. An upload that's sent again with the same `idempotency-key` header gets the first
 reply.
 
+Each copy of the server runs three of an account's requests at a time. The others wait their turn,
+and get 429 after 20 seconds. Signing out and changing a password never wait for one.
+
 ## What's proved, and what isn't
 **Proved,** for every log that has been read and any bounds:
 - Diagnosing a log gives each shift exactly one verdict, from its own durations and the bounds that
@@ -127,4 +130,5 @@ writes, or that a refused upload is rolled back, and they don't say that a valid
   times at once. Nobody reads part of one.
 - Filters, sorting, pages and counts, and that an export matches its list. src/searches.tests tries
   generated searches on every field, and test/largest.py compares the two on 10,000 shifts.
+- One account's slow requests don't take all of the database's connections. Five accounts' can.
 - Signing in, and what's only for staff.

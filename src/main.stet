@@ -17,6 +17,7 @@ import ./accounts
 import ./database
 import ./dealers
 import ./gear_pairs
+import ./turns
 import ./uploads
 import ./verdicts
 
@@ -78,6 +79,7 @@ fn main() {
         request => members_sql.identify_caller(request, database.accounts),
         http.json_errors,
         add_routes,
+        order: turns.ByAccount {},
       )
     }
   })

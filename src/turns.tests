@@ -2,7 +2,7 @@ import tasks
 import server/db
 import server/scenarios { TestClient, set_peer, wait }
 import server/test_db
-import ./accounts { try_login }
+import ./accounts { signed_in, try_login }
 import ./dealers { technician }
 import ./uploads { log_of, upshift, with_bounds }
 
@@ -57,6 +57,44 @@ test "while one technician has much slow work, others are answered, and it's all
         expect try_login("bo", "bo's password").status() == 200
         expect Clock.now() - start < 1s
       },
+    )
+  })
+}
+
+test "a request that gets no turn is told to try again, and nothing of it is saved" {
+  set_time_limit(5m)
+  with_bounds(() => {
+    ann = technician("ann")
+    (_, replies) = tasks.all(
+      () => lock_shifts_for(max_wait + 3s),
+      () => {
+        wait(1s)
+        tasks.map_index(max_running + 1, n => ann.post("/logs", log_of([upshift(n)])))
+      },
+    )
+
+    refused = replies.filter(reply => reply.status() != 201)
+    expect refused.size == 1 and refused[0].status() == 429
+    expect refused[0].header("retry-after") == "5"
+    expect ann.get("/shifts/counts").int_at("total") == max_running
+  })
+}
+
+test "a technician whose turns are all taken can still sign out and change their password" {
+  with_bounds(() => {
+    (stolen, desk, laptop) = (technician("ann"), signed_in("ann"), signed_in("ann"))
+    _ = tasks.all(
+      () => {
+        wait(1s)
+        start = Clock.now()
+        expect desk.post("/logout", "").status() == 204
+        change = `{"old_password":"ann's password","new_password":"a longer secret"}`
+        expect laptop.post("/password", change).status() == 200
+        expect Clock.now() - start < 1s
+      },
+      () => tasks.map_index(max_running, n => {
+        stolen.with_slow_body(10s).post("/logs", log_of([upshift(n)]))
+      }),
     )
   })
 }

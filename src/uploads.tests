@@ -261,13 +261,15 @@ test "of two overlapping logs that colleagues send at once, just one is saved, a
 
 test "nobody sees part of a log that's being saved or withdrawn" {
   with_bounds(() => {
-    ann = technician("ann")
+    north = new_dealer("North")
+    for name in ["ann", "bo"] { expect hire(north, name).status() == 201 }
+    (ann, bo) = (signed_in("ann"), signed_in("bo"))
     id = ann.post("/logs", log_of([upshift(1), upshift(2)])).text_at("id")
     replies = simulate(only: [], () => tasks.map_index(4, i => match i {
       0 => ann.delete("/logs/{id}")
       1 => ann.post("/logs", log_of([upshift(3), upshift(4), upshift(5)]))
-      2 => ann.get("/shifts/counts")
-      else => ann.get("/shifts.csv")
+      2 => bo.get("/shifts/counts")
+      else => bo.get("/shifts.csv")
     }))
 
     expect replies.map(reply => reply.status()) == [204, 201, 200, 200]

@@ -1,0 +1,30 @@
+// Keeps one account from holding all of the database's connections, whichever routes it calls.
+import error
+import server/http
+import server/slots
+
+// This is fewer than the 4 connections that exports share, out of the usual 16.
+const max_running = 3
+
+// This leaves a request a third of its 30 s to run in.
+const max_wait = 20s
+
+// An account's requests wait for their turn before they begin a transaction.
+pub data ByAccount {}
+
+pub ByAccount is http.Order<Text> {
+  fn answer(self, edit arrived: http.Arrived<Text>, steps: http.OrderSteps<Text>) -> http.Response {
+    arrived.require_path()
+    route = arrived.require_route()
+
+    // Someone who has stolen a token mustn't be able to stop its owner from ending it.
+    if arrived.request().path is "/logout" | "/password" { return arrived.run(steps, route) }
+
+    account = arrived.caller() else return arrived.run(steps, route)
+    slots.run_when_free(account, () => max_running, max_wait, () => arrived.run(steps, route))
+      else fail error.with_retry_after(
+        error.new(429, "Too many of your requests are still running.", code: "busy"),
+        5s,
+      )
+  }
+}
