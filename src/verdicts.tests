@@ -54,7 +54,10 @@ test "a verdict is listed with its measurements and bounds" {
 
 test "verdicts are sorted by vehicle, gear pair or date, and newest first by default" {
   with_shifts(ann => {
-    expect slips_in(ann.get("/shifts")) == [3, 60, 1, 5, 4]
+    for path in ["/shifts", "/shifts?filter=&sort="] {
+      expect slips_in(ann.get(path)) == [3, 60, 1, 5, 4]
+    }
+
     expect slips_in(ann.get("/shifts?sort=vin")) == [1, 60, 3, 4, 5]
     expect slips_in(ann.get("/shifts?sort=from_gear,to_gear")) == [60, 3, 5, 1, 4]
     expect slips_in(ann.get("/shifts?sort=date")) == [4, 5, 1, 60, 3]
