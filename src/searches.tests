@@ -106,6 +106,7 @@ fn Filter.passes(self, row: Listed, all: [Listed]) -> Bool {
 
 data SortKey { field: Field, is_descending: Bool }
 type Sort = List<SortKey> where it.size <= 3
+const newest_first: Sort = [SortKey { field: :engaged_at, is_descending: true }]
 
 fn may_precede(sort: [SortKey], first: Listed, second: Listed) -> Bool {
   key = sort.first_where(key => key.field.key(first) != key.field.key(second)) else return true
@@ -130,7 +131,8 @@ fn check_search(client: TestClient, search: Search, all: [Listed]) {
   listed = read_pages(client, "{query}&limit={search.page_size}")
   expected = all.filter(row => search.filter.passes(row, all))
   expect listed.size == expected.size and expected.all(row => listed.has(row))
-  for i in 1..listed.size { expect may_precede(search.sort, listed[i - 1], listed[i]) }
+  order = if search.sort.is_empty() { newest_first } else { search.sort }
+  for i in 1..listed.size { expect may_precede(order, listed[i - 1], listed[i]) }
 
   sheet = client.get("/shifts.csv?{query}").body
   expect csv.decode<Listed>(sheet, ',', csv.RecordOptions { unescape_formulas: true }) == listed
