@@ -68,11 +68,12 @@ fn shift_table(technician: Technician) -> db_query.Table {
   )
 }
 
-data Search is http.Query { filter: Text = "", sort: Text = "-engaged_at" }
+data Search is http.Query { filter: Text = "", sort: Text = "" }
 
 fn Search.query(self, technician: Technician) -> db_query.Query {
   filter = if @filter.is_blank() { filters.everything() } else { filters.parse(@filter) }
-  db_query.build("shifts", filter, filters.parse_sort(@sort), _ => shift_table(technician))
+  sort = filters.parse_sort(if @sort.is_blank() { "-engaged_at" } else { @sort })
+  db_query.build("shifts", filter, sort, _ => shift_table(technician))
 }
 
 fn list(
