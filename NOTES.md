@@ -10,13 +10,34 @@
    torque phase of zero.
 3. **When does slip end in a downshift?** After a downshift the input shaft always runs faster than
    the old gear allows, so by the spec's words any long recording would be a flare. Here, a
-   downshift's slip is counted only until the old clutch releases.
+   downshift's slip is counted only until the old clutch releases. That can be wrong both ways. A
+   downshift that races to twice the new gear's speed just after the release is normal, and one that
+   rises smoothly to that speed before it is a flare. The alternative is to measure a downshift
+   against the new gear's ratio.
 4. **Do new bounds change old verdicts?** Here they don't, since a verdict may already be in a
    warranty claim. Each shift keeps the bounds that it was judged by.
 5. **Whose is a vehicle that visits two dealers?** Here each dealer has the logs that its own
    technicians uploaded, and can't tell that the other has seen the vehicle.
 6. **Is there more than one model of transmission?** The spec stores bounds by gear pair alone, so
    here there's one set of ratios and bounds for the whole network.
+7. **How long before and after its clutch times can a shift slip?** Here it's for as long as its
+   samples last, within rule 8. So a shift is still a flare if its samples begin while the input shaft
+   is slowing from the last upshift, or end while it speeds up for the next downshift, or cover a
+   shift that isn't in the log. The alternative is a window that's stored for each gear pair.
+8. **How far apart may samples be?** Here there's no limit, so a shift with two samples that are 15
+   minutes apart, and none during it, is normal. The alternative is to refuse a gap that's longer
+   than `max_slip_ms`.
+9. **When are two shifts the same?** Here their VINs and times have to match exactly. A log that's
+   sent again a millisecond later, or with the letter O for a zero, gets a second set of verdicts,
+   which could be claimed twice. The alternative is to refuse a vehicle's shifts whose clutch times
+   overlap, and a VIN with I, O or Q.
+10. **Should a mistaken search be refused?** Here an unknown parameter is ignored, so
+    `/shifts.csv?vin=…` exports all of the dealer's vehicles. And `verdict = 'tie-up'` or a VIN in
+    small letters just matches nothing. The alternative is 400 for each.
+11. **Should a withdrawn log leave a record?** Here any technician can erase verdicts that are
+    already in a claim, and upload other samples for the same shifts. Only the server's log shows it.
+12. **Should staff be kept from verdicts?** No route shows them any. But they choose a new
+    technician's first password, so they could add an account for themselves at any dealer.
 
 ## Rules that must always hold
 1. No dealer ever sees another dealer's vehicles, in a list, a count or an export. No reply to a
@@ -28,7 +49,8 @@
 5. A log whose clutch times are out of order is refused, and none of it is saved.
 6. An export has exactly the verdicts that the same filter lists.
 7. A saved verdict never changes. It only goes when its whole log is withdrawn.
-8. No shift is blamed for slip from before the previous one released, or after the next engaged.
+8. No shift is blamed for slip from before the previous one in its log released, or after the next
+   engaged.
 9. One account can't take all of the database's connections, and so shut other dealers out.
 
 ## Other rules
@@ -50,5 +72,3 @@
 - An export that would have too many rows gets 422, and is never cut short.
 - A technician works for one dealer. Their logs stay with it when they're removed.
 - There's no password reset. Staff remove the technician and add them again.
-- No route shows staff any verdicts. But staff choose a new technician's first password, so they could
-  add an account for themselves at any dealer.

@@ -77,8 +77,8 @@ The verdict is the first of these that applies:
 
 The last three take a `filter` on any field that's listed, such as `from_gear = 1 and to_gear = 2`,
 and a `sort` such as `vin,-date`, where a minus sign means descending. For another page, pass a page's
-`next` as `after`. An upload that's sent again with the same `idempotency-key` header gets the first
-reply.
+`next` as `after`. An upload that a technician sends again within a day, with the same
+`idempotency-key` header, gets the first reply, or 409 if its log has been withdrawn.
 
 Each copy of the server runs three of an account's requests at a time. The others wait their turn,
 and get 429 after 20 seconds. Signing out and changing a password never wait for one.
@@ -87,8 +87,8 @@ and get 429 after 20 seconds. Signing out and changing a password never wait for
 **Proved,** for every log that has been read and any bounds:
 - Diagnosing a log gives each shift exactly one verdict, from its own durations and the bounds that
   were passed in for its gear pair, and from nothing else.
-- No shift is blamed for slip from before the previous one released, or after the next engaged.
-  Diagnosing a log fails if one would be, or if a pair has no bounds, and never otherwise.
+- No shift is blamed for slip from before the previous one in its log released, or after the next
+  engaged. Diagnosing a log fails if one would be, or if a pair has no bounds, and never otherwise.
 - That verdict is the first in the table that applies. It's normal exactly when both durations are
   within their bounds.
 - Slip and the torque phase are as defined above. Neither is negative, or longer than the shift's
@@ -100,23 +100,25 @@ and get 429 after 20 seconds. Signing out and changing a password never wait for
   bounds that it has just read for the shift's own gear pair. It only succeeds if the database says
   that it added them all, and then its reply has those rows' verdicts, in order.
 - A caller is only let in as a technician after the library has looked up their own account among a
-  dealer's technicians, and found it.
+  dealer's technicians, and found it. That they then get that dealer's rows is only tested.
 
 The proofs stop at the calls of the database library. They don't see what a statement reads or
 writes, or that a refused upload is rolled back, and they don't say that a valid upload succeeds.
+Nor do they say that the definition of slip suits a real gearbox: see questions 3, 7 and 8 in NOTES.md.
 
 **Checked by the compiler,** for any route that's added later too:
 - Logs and shifts are only reached through a technician's three methods in src/access.stet, which
   add their dealer's condition, and through the library's check that a repeated upload's log still
   exists. src/main.stet lists every function that may open a table there, and package.stet rules out
   unchecked SQL.
-- Only an upload writes to the shifts, and only an upload or a withdrawal writes to the logs.
+- Only an upload writes to the shifts, and only an upload or a withdrawal writes to the logs. The
+  database deletes a withdrawn log's shifts.
 
 **Checked at run time:**
 - Each log's ranges, and the order of its clutch times and samples, as it's read.
 - The database refuses a verdict that doesn't follow from the durations and bounds in its row, any
-  update of a saved shift, a negative duration, and a second verdict for a dealer's shift. It doesn't
-  count a log's shifts, so another program could add or delete one.
+  update of a saved shift, a negative duration, and a dealer's second verdict for the same VIN and
+  microsecond. It doesn't count a log's shifts, so another program could add or delete one.
 
 **Only tested:**
 - No dealer sees or changes another's shifts. src/access.tests tries each route as another dealer and
