@@ -9,9 +9,10 @@ pub fn calibration(
   tolerance_rpm: Int = 50,
   max_slip_ms: Int = 50,
   torque_phase_ms: (Int, Int) = (80, 250),
+  gear: Str = "old_gear",
 ) -> Text {
   """
-    \{"old_gear": \{"ratio": {ratio}, "tolerance_rpm": {tolerance_rpm}},
+    \{"{gear}": \{"ratio": {ratio}, "tolerance_rpm": {tolerance_rpm}},
     "bounds": \{"max_slip_ms": {max_slip_ms},
     "min_torque_phase_ms": {torque_phase_ms.0}, "max_torque_phase_ms": {torque_phase_ms.1}}}
     """

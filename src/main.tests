@@ -2,7 +2,8 @@
 import server/db { Schema }
 import server/test_db
 
+pub const admin_settings: [Str] = ["ADMIN_NAME=admin", "ADMIN_PASSWORD=admin's password"]
+
 pub fn with_server(scene: fn()) {
-  settings: [Str] = ["ADMIN_NAME=admin", "ADMIN_PASSWORD=admin's password"]
-  test_db.run(main, database.Migrations.steps, settings: settings, scene)
+  test_db.run(main, database.Migrations.steps, settings: admin_settings, scene)
 }

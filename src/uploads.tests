@@ -56,6 +56,17 @@ pub fn two_sample_upshift(second: Int) -> Shift {
   Shift { ..shift, samples: [shift.samples[0], shift.samples[2]] }
 }
 
+// It engages at 1,000 ms and releases at 1,150 ms. Each speed is a time and the input's rpm.
+pub fn recorded(from_gear: Gear, to_gear: Gear, speeds: [(Int, Int)]) -> Shift {
+  samples = speeds.map(((at_ms, input_rpm)) => Sample { at_ms, input_rpm, output_rpm: 1000 })
+  Shift { from_gear, to_gear, engaged_ms: 1000, released_ms: 1150, samples }
+}
+
+// A 2-1 whose input shaft runs at `peak_rpm` for 200 ms, just after the release.
+pub fn racing_downshift(peak_rpm: Int) -> Shift {
+  recorded(2, 1, [(1000, 1500), (1150, 1500), (1200, peak_rpm), (1400, 2500), (1500, 2500)])
+}
+
 pub fn log_of(shifts: [Shift], vin: Str = sedan, started_at: Str = "2027-01-05T09:30:00Z") -> Text {
   json.object().put("vin", vin).put("started_at", started_at).put("shifts", shifts).finish()
 }
@@ -124,6 +135,34 @@ test "a downshift doesn't borrow the bounds of the upshift between the same gear
     reply =
       technician("ann").post("/logs", log_of([Shift { ..upshift(1), from_gear: 2, to_gear: 1 }]))
     expect reply.status() == 422 and reply.contains("from gear 2 to gear 1")
+  })
+}
+
+// Uploads the 2-1, and returns the list that has just its verdict.
+fn list_downshift(shift: Shift) -> Reply {
+  expect admin().put("/gear-pairs/2/1", calibration(gear: "new_gear")).status() == 204
+  ann = technician("ann")
+  expect ann.post("/logs", log_of([shift])).status() == 201
+  ann.get("/shifts")
+}
+
+test "a downshift that rises smoothly to the new gear's speed is normal" {
+  speeds: [(Int, Int)] = [(800, 1500), (900, 2000), (1000, 2500), (1150, 2500), (1400, 2500)]
+  with_server(() => {
+    listed = list_downshift(recorded(2, 1, speeds))
+    expect listed.text_at("items.0.verdict") == "normal" and listed.int_at("items.0.slip_ms") == 0
+    expect listed.int_at("items.0.torque_phase_ms") == 150
+    expect listed.json_at("items.0.ratio") == "2.5000"
+  })
+}
+
+test "a downshift that races past the new gear's speed after the release is a flare" {
+  (peak_rpm, verdict, slip_ms) =
+    each((5000, "flare", 200), (2551, "flare", 200), (2550, "normal", 0))
+  with_server(() => {
+    listed = list_downshift(racing_downshift(peak_rpm))
+    expect listed.text_at("items.0.verdict") == verdict
+    expect listed.int_at("items.0.slip_ms") == slip_ms
   })
 }
 

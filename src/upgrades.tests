@@ -1,0 +1,64 @@
+// Starts the server on a database that an earlier release wrote, with rows that it would now
+// refuse.
+import sql
+import server/scenarios { TestClient }
+import server/test_db
+import ./accounts { admin, signed_in }
+import ./database
+import ./dealers { hire }
+import ./gear_pairs { calibration }
+import ./main
+import ./uploads { log_of, racing_downshift, sedan, upshift }
+
+with scenarios
+
+// That release measured a downshift against its old gear, and so called a smooth one a flare.
+const old_rows: [Sql] = [
+  """
+    insert into gear_pair values (1, 2, 2.5, 50, 50, 80, 250), (2, 1, 1.5, 50, 50, 80, 250);
+    insert into dealer (name) values ('North');
+    insert into log (dealer_id, uploaded_at) select id, now() from dealer;
+    insert into shift (dealer_id, log_id, vin, engaged_at, from_gear, to_gear, slip_ms,
+      torque_phase_ms, verdict, ratio, tolerance_rpm,
+      max_slip_ms, min_torque_phase_ms, max_torque_phase_ms)
+    select dealer_id, id, '2FMDK3GC4BBA00001', '2027-01-05T09:30:01Z', 2, 1, 250,
+      150, 'flare', 1.5, 50, 50, 80, 250
+    from log
+    """,
+]
+
+// The scene gets a technician of the dealer that has those rows.
+fn with_old_rows(scene: fn(TestClient)) {
+  old_steps = database.Migrations.steps[..11]
+  test_db.run(main.main, old_steps, settings: main.admin_settings, inserts: old_rows, () => {
+    dealer_id = admin().get("/dealers").text_at("items.0.id")
+    expect hire("/dealers/{dealer_id}/technicians", "ann").status() == 201
+    scene(signed_in("ann"))
+  })
+}
+
+test "a downshift that was stored with its old gear isn't judged until staff set its new gear" {
+  with_old_rows(ann => {
+    log = log_of([racing_downshift(5000), upshift(2)])
+    refused = ann.post("/logs", log)
+    expect refused.status() == 422 and refused.text_at("code") == "no_bounds"
+    expect refused.contains("new_gear") and refused.contains("PUT /gear-pairs/2/1")
+    expect ann.get("/gear-pairs").json_at("items.1.calibration.old_gear")
+      == `{"ratio":1.5000,"tolerance_rpm":50}`
+    expect not ann.get("/gear-pairs").contains("new_gear")
+    expect ann.post("/logs", log_of([upshift(3)])).status() == 201
+
+    expect admin().put("/gear-pairs/2/1", calibration(gear: "new_gear")).status() == 204
+    expect ann.post("/logs", log).json_at("verdicts") == `["flare","normal"]`
+  })
+}
+
+test "a downshift's saved verdict stays as it is, even once its pair has a new gear" {
+  with_old_rows(ann => {
+    saved = ann.get("/shifts")
+    expect saved.text_at("items.0.verdict") == "flare" and saved.int_at("items.0.slip_ms") == 250
+    expect saved.json_at("items.0.ratio") == "1.5000"
+    expect admin().put("/gear-pairs/2/1", calibration(gear: "new_gear")).status() == 204
+    expect ann.get("/shifts").body == saved.body
+  })
+}
