@@ -52,10 +52,8 @@ fn Shift.slip_ends_ms(self) -> Milliseconds {
 // The slip between sample `i` and the next.
 pub spec fn slip_after(shift: Shift, old_gear: OldGear, i: Int) -> Int {
   if i < 0 or i + 1 >= shift.samples.size { return 0 }
-  (start, end) = (shift.samples[i].at_ms, shift.samples[i + 1].at_ms)
   if not old_gear.is_outrun(shift.samples[i]) { return 0 }
-  if shift.to_gear > shift.from_gear or end <= shift.released_ms { return end - start }
-  if start < shift.released_ms { shift.released_ms - start } else { 0 }
+  shift.samples[i + 1].at_ms - shift.samples[i].at_ms
 }
 
 pub fn measure(shift: Shift, old_gear: OldGear) -> Durations uses nothing {

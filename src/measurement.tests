@@ -23,8 +23,8 @@ test "separate spells of slip add up, and the last sample has no length" {
   expect slip_of(1, 2, [(50, 2700), (70, 2500), (260, 2700), (290, 2500), (400, 2700)]) == 50
 }
 
-test "a downshift's slip ends when the old clutch releases" {
-  expect slip_of(2, 1, [(0, 2500), (80, 3000), (200, 4000), (300, 4000), (900, 4000)]) == 170
+test "a downshift's slip goes on after the old clutch releases" {
+  expect slip_of(2, 1, [(0, 2500), (80, 3000), (200, 4000), (300, 4000), (500, 4000)]) == 420
 }
 
 type SmallMs = Int where 0 <= it <= 20
@@ -48,7 +48,6 @@ test "slip matches a count of the slipping milliseconds" (
   released_ms = engaged_ms + Int(release) % (at_ms - engaged_ms + 1)
   var expected = 0
   for now in engaged_ms..at_ms {
-    if is_downshift and now >= released_ms { continue }
     latest = samples.last_where(sample => sample.at_ms <= now) else panic("the first is no later")
     if F64(latest.input_rpm) > 2.5 * F64(latest.output_rpm) + 50.0 { expected += 1 }
   }

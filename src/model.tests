@@ -20,11 +20,11 @@ table Vehicle | vin: Str {
   van         | "2FMDK3GC4BBA00001"
 }
 
-table Pair | from_gear: Int | to_gear: Int {
-  up       | 1              | 2
-  down     | 2              | 1
-  skip     | 1              | 3
-  next     | 2              | 3
+table Pair | from_gear: Int | to_gear: Int | measured_against: Str {
+  up       | 1              | 2            | "old_gear"
+  down     | 2              | 1            | "new_gear"
+  skip     | 1              | 3            | "old_gear"
+  next     | 2              | 3            | "old_gear"
 }
 
 type Few = Int where 0 <= it <= 3
@@ -54,12 +54,13 @@ type Actions = List<Action> where it.size <= 10
 
 // ## What's sent
 
-fn Stored.body(self) -> Text {
+fn Stored.body(self, pair: Pair) -> Text {
   calibration(
     "2.{@ratio_step}",
     100 * @tolerance_step,
     @max_slip_ms,
     (@min_ms, @min_ms + @spread_ms),
+    pair.measured_against,
   )
 }
 
@@ -129,11 +130,7 @@ pub data Listed is Csv, Json {
 
 fn expected_row(log: SentLog, shift: SentShift, stored: Stored) -> Listed {
   allowed_rpm = 2000 + 100 * stored.ratio_step + 100 * stored.tolerance_step
-  slip_ms = shift.samples[..5].count(sample => {
-    sample.input_rpm > allowed_rpm
-      and (shift.to_gear > shift.from_gear or sample.at_ms < shift.released_ms)
-  })
-
+  slip_ms = shift.samples[..5].count(sample => sample.input_rpm > allowed_rpm)
   torque_phase_ms = shift.released_ms - shift.engaged_ms
   var verdict = "normal"
   if torque_phase_ms < stored.min_ms { verdict = "harsh" }
@@ -169,7 +166,8 @@ type Model {
 }
 
 fn Model.set_bounds(edit self, pair: Pair, stored: Stored) {
-  expect @staff.put("/gear-pairs/{pair.from_gear}/{pair.to_gear}", stored.body()).status() == 204
+  expect @staff.put("/gear-pairs/{pair.from_gear}/{pair.to_gear}", stored.body(pair)).status()
+    == 204
   @stored[pair] = stored
 }
 
