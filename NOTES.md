@@ -8,12 +8,6 @@
    negative. But a real flare can look just like that: the old clutch lets go before the new one
    bites. If loggers record such shifts, their whole logs are refused, and the owner may prefer a
    torque phase of zero.
-3. **When does slip end in a downshift?** After a downshift the input shaft always runs faster than
-   the old gear allows, so by the spec's words any long recording would be a flare. Here, a
-   downshift's slip is counted only until the old clutch releases. That can be wrong both ways. A
-   downshift that races to twice the new gear's speed just after the release is normal, and one that
-   rises smoothly to that speed before it is a flare. The alternative is to measure a downshift
-   against the new gear's ratio.
 4. **Do new bounds change old verdicts?** Here they don't, since a verdict may already be in a
    warranty claim. Each shift keeps the bounds that it was judged by.
 5. **Whose is a vehicle that visits two dealers?** Here each dealer has the logs that its own
@@ -52,8 +46,12 @@
 8. No shift is blamed for slip from before the previous one in its log released, or after the next
    engaged.
 9. One account can't take all of the database's connections, and so shut other dealers out.
+10. A downshift whose input shaft never runs faster than the new gear allows is never a flare.
 
 ## Other rules
+- A gear pair that's sent with the wrong one of `old_gear` and `new_gear`, both or neither gets 400.
+- A verdict's `ratio` and `tolerance_rpm` are those that it was measured against. So a downshift that
+  an earlier release saved has its old gear's.
 - A log is refused whole: with 400 if it's invalid, with 422 if one of its gear pairs has no bounds
   or it would break rule 8, and with 409 if the dealer already has one of its shifts.
 - Two shifts are the same if they have the same VIN and their clutches engaged at the same moment,

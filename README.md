@@ -11,7 +11,7 @@ It needs Postgres 14 or later, and creates its own tables. `stet build` writes t
     export DATABASE_URL=postgres://user:secret@localhost/shifts
     ADMIN_NAME=admin ADMIN_PASSWORD='choose a long secret' tmp/main
 
-As staff, set the bounds for a shift from first to second, and add a dealer and a technician:
+As staff, set the bounds for the shifts between first and second, and add a dealer and a technician:
 
     url=http://127.0.0.1:8080
     field() { python3 -c "import json, sys; print(json.load(sys.stdin)['$1'])"; }
@@ -20,6 +20,9 @@ As staff, set the bounds for a shift from first to second, and add a dealer and 
     admin=$(log_in admin 'choose a long secret')
     curl -s -X PUT $url/gear-pairs/1/2 --oauth2-bearer $admin --json '{
       "old_gear": {"ratio": 2.5, "tolerance_rpm": 50},
+      "bounds": {"max_slip_ms": 50, "min_torque_phase_ms": 80, "max_torque_phase_ms": 250}}'
+    curl -s -X PUT $url/gear-pairs/2/1 --oauth2-bearer $admin --json '{
+      "new_gear": {"ratio": 2.5, "tolerance_rpm": 50},
       "bounds": {"max_slip_ms": 50, "min_torque_phase_ms": 80, "max_torque_phase_ms": 250}}'
     dealer=$(curl -s $url/dealers --oauth2-bearer $admin --json '{"name": "North Motors"}' | field id)
     curl -s $url/dealers/$dealer/technicians --oauth2-bearer $admin \
@@ -39,14 +42,18 @@ As that technician, upload a shift that slips for 80 ms, which is a flare, and t
     curl -s -G $url/shifts.csv --oauth2-bearer $ann \
       --data-urlencode "filter=verdict != 'normal' and date >= 2027-01-01"
 
+If `GET /gear-pairs` shows a downshift with an `old_gear`, an earlier release stored it. Logs that
+have that shift get 422 until staff set it again. Stop such a release's servers before you start this
+one, since they would misjudge downshifts. They won't start again on its database.
+
 ## How a shift is judged
 A log's times are whole milliseconds since `started_at`, and its speeds are whole rpm.
 - The **torque phase** runs from `engaged_ms`, when the new gear's clutch engages, to `released_ms`,
   when the old gear's releases.
 - **Slip** is the total time for which `input_rpm > output_rpm × ratio + tolerance_rpm`, with the old
-  gear's ratio. Each sample holds until the next. A downshift's slip ends at `released_ms`. Every
-  sample that's sent with a shift is counted, so leave out those of the shifts around it. A log is
-  refused if a shift would slip before the previous one has released, or after the next has engaged.
+  gear's numbers for an upshift, and the new gear's for a downshift. Each sample holds until the next.
+  Every sample that's sent with a shift is counted, so leave out those of the shifts around it. A log
+  is refused if a shift would slip before the previous one has released, or after the next has engaged.
 
 The verdict is the first of these that applies:
 
@@ -65,7 +72,7 @@ The verdict is the first of these that applies:
 | Signed in | `POST /logout` | Ends this session |
 | | `POST /password` | Takes `old_password` and `new_password`, and returns a new `token` |
 | | `GET /gear-pairs` | Lists the ratios and bounds |
-| Staff | `PUT /gear-pairs/:from/:to` | Sets a gear pair's ratio and bounds |
+| Staff | `PUT /gear-pairs/:from/:to` | Sets a pair's `bounds`, and an upshift's `old_gear` or a downshift's `new_gear` |
 | | `POST`, `GET /dealers` | Adds or lists dealers |
 | | `POST`, `GET /dealers/:id/technicians` | Adds or lists a dealer's technicians |
 | | `DELETE /dealers/:id/technicians/:id` | Removes a technician |
@@ -88,7 +95,9 @@ and get 429 after 20 seconds. Signing out and changing a password never wait for
 - Diagnosing a log gives each shift exactly one verdict, from its own durations and the bounds that
   were passed in for its gear pair, and from nothing else.
 - No shift is blamed for slip from before the previous one in its log released, or after the next
-  engaged. Diagnosing a log fails if one would be, or if a pair has no bounds, and never otherwise.
+  engaged. Diagnosing a log fails if one would be, or if a pair has no bounds or not the gear to
+  measure it against, and never otherwise.
+- A downshift whose input shaft is never faster than its new gear allows, in any sample, isn't a flare.
 - That verdict is the first in the table that applies. It's normal exactly when both durations are
   within their bounds.
 - Slip and the torque phase are as defined above. Neither is negative, or longer than the shift's
@@ -97,14 +106,15 @@ and get 429 after 20 seconds. Signing out and changing a password never wait for
   get the same one.
 - The log's clutch times are all in order. That follows from the checks below.
 - An upload gives the database one row for each shift, which holds that diagnosis, by the ratio and
-  bounds that it has just read for the shift's own gear pair. It only succeeds if the database says
-  that it added them all, and then its reply has those rows' verdicts, in order.
+  bounds that it has just read for the shift's own gear pair. For a downshift, that ratio was stored
+  as its new gear's. It only succeeds if the database says that it added them all,
+  and then its reply has those rows' verdicts, in order.
 - A caller is only let in as a technician after the library has looked up their own account among a
   dealer's technicians, and found it. That they then get that dealer's rows is only tested.
 
 The proofs stop at the calls of the database library. They don't see what a statement reads or
 writes, or that a refused upload is rolled back, and they don't say that a valid upload succeeds.
-Nor do they say that the definition of slip suits a real gearbox: see questions 3, 7 and 8 in NOTES.md.
+Nor do they say that the definition of slip suits a real gearbox: see questions 7 and 8 in NOTES.md.
 
 **Checked by the compiler,** for any route that's added later too:
 - Logs and shifts are only reached through a technician's three methods in src/access.stet, which

@@ -11,6 +11,7 @@ with scenarios
 fn set_up_dealer(name: Str) -> Customer {
   (technicians, staff) = (new_dealer("{name}'s garage"), admin())
   _ = staff.put("/gear-pairs/3/4", calibration())
+  _ = staff.put("/gear-pairs/4/3", calibration(gear: "new_gear"))
   _ = hire(technicians, name)
   spare_id = hire(technicians, "{name}-spare").text_at("id")
   technician = signed_in(name)

@@ -98,5 +98,15 @@ pub Migrations is db.Schema {
     ),
     // A verdict may already be in a warranty claim.
     db_rules.on_update("verdict_is_final", "shift", "false"),
+    // The pairs that are already stored all have their old gear. An older build would take a new
+    // gear for an old one, so it mustn't start, and with no default it can't store a pair either.
+    db.step(
+      "add_gear_pair_is_new_gear",
+      """
+        alter table gear_pair add column is_new_gear boolean not null default false
+          check (to_gear < from_gear or not is_new_gear);
+        alter table gear_pair alter column is_new_gear drop default
+        """,
+    ).block_rollback(),
   ]
 }

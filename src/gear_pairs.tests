@@ -21,7 +21,7 @@ pub fn calibration(
 test "staff set a gear pair's bounds, and can replace them" {
   with_server(() => {
     staff = admin()
-    expect staff.put("/gear-pairs/2/1", calibration("1.5")).status() == 204
+    expect staff.put("/gear-pairs/2/1", calibration("1.5", gear: "new_gear")).status() == 204
     expect staff.put("/gear-pairs/1/2", calibration("3", 10, 20, (30, 40))).status() == 204
     expect staff.put("/gear-pairs/1/2", calibration("4.7143", max_slip_ms: 70)).status() == 204
 
@@ -31,6 +31,9 @@ test "staff set a gear pair's bounds, and can replace them" {
     expect pairs.json_at("items.0.calibration.old_gear") == `{"ratio":4.7143,"tolerance_rpm":50}`
     expect pairs.json_at("items.0.calibration.bounds")
       == `{"max_slip_ms":70,"min_torque_phase_ms":80,"max_torque_phase_ms":250}`
+    expect pairs.json_at("items.1.calibration.new_gear") == `{"ratio":1.5000,"tolerance_rpm":50}`
+    expect not pairs.json_at("items.0").contains("new_gear")
+    expect not pairs.json_at("items.1").contains("old_gear")
     expect anonymous().get("/gear-pairs").status() == 401
   })
 }
@@ -44,5 +47,23 @@ test "bounds that make no sense are refused" {
     expect staff.put("/gear-pairs/1/2", calibration(max_slip_ms: -1)).status() == 400
     expect staff.put("/gear-pairs/1/2", calibration().replace("250", "79")).status() == 400
     expect staff.get("/gear-pairs").int_at("items.size") == 0
+  })
+}
+
+test "an upshift takes just its old gear, and a downshift just its new gear" {
+  (path, right, wrong) =
+    each(("/gear-pairs/1/2", "old_gear", "new_gear"), ("/gear-pairs/2/1", "new_gear", "old_gear"))
+  limit = `{"ratio": 2.5, "tolerance_rpm": 50}`
+  neither = calibration().replace("\"old_gear\": {limit},", "")
+  both = calibration().replace(`"bounds"`, "\"new_gear\": {limit}, \"bounds\"")
+  with_server(() => {
+    staff = admin()
+    for body in [calibration(gear: wrong), both, neither] {
+      refused = staff.put(path, body)
+      expect refused.status() == 400 and refused.contains("takes {right}")
+    }
+
+    expect staff.get("/gear-pairs").int_at("items.size") == 0
+    expect staff.put(path, calibration(gear: right)).status() == 204
   })
 }

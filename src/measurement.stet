@@ -10,8 +10,8 @@ pub type FourPlaces = Decimal(4)
 // Turns of the input shaft for each turn of the output shaft.
 pub type Ratio = FourPlaces where 0 < it <= 1000
 
-// How fast the old gear lets the input shaft run. The tolerance is for the sensors' noise.
-pub data OldGear { ratio: Ratio, tolerance_rpm: Rpm }
+// How fast a gear lets the input shaft run. The tolerance is for the sensors' noise.
+pub data SpeedLimit { ratio: Ratio, tolerance_rpm: Rpm }
 
 // The shafts' speeds, which are taken to hold until the next sample.
 pub data Sample { at_ms: Milliseconds, input_rpm: Rpm, output_rpm: Rpm }
@@ -36,7 +36,7 @@ pub data Shift {
 
 pub Shift is Json
 
-fn OldGear.is_outrun(self, sample: Sample) -> Bool {
+pub fn SpeedLimit.is_outrun(self, sample: Sample) -> Bool {
   // The comparison is exact. A Ratio's units are ten-thousandths.
   claim result
     == (sample.input_rpm * 10_000 > sample.output_rpm * @ratio.units + @tolerance_rpm * 10_000)
@@ -44,58 +44,46 @@ fn OldGear.is_outrun(self, sample: Sample) -> Bool {
   FourPlaces(sample.input_rpm - @tolerance_rpm) > @ratio * sample.output_rpm
 }
 
-// After a downshift the input shaft is meant to outrun the old gear, so that isn't slip.
-fn Shift.slip_ends_ms(self) -> Milliseconds {
-  if @to_gear < @from_gear { @released_ms } else { @samples[@samples.size - 1].at_ms }
-}
-
 // The slip between sample `i` and the next.
-pub spec fn slip_after(shift: Shift, old_gear: OldGear, i: Int) -> Int {
+pub spec fn slip_after(shift: Shift, limit: SpeedLimit, i: Int) -> Int {
   if i < 0 or i + 1 >= shift.samples.size { return 0 }
-  if not old_gear.is_outrun(shift.samples[i]) { return 0 }
+  if not limit.is_outrun(shift.samples[i]) { return 0 }
   shift.samples[i + 1].at_ms - shift.samples[i].at_ms
 }
 
-pub fn measure(shift: Shift, old_gear: OldGear) -> Durations uses nothing {
+pub fn measure(shift: Shift, limit: SpeedLimit) -> Durations uses nothing {
   claim never panics
   claim result.torque_phase_ms == shift.released_ms - shift.engaged_ms
   claim result.slip_ms
-    == range_list(0, shift.samples.size - 1).sum(i => slip_after(shift, old_gear, i))
+    == range_list(0, shift.samples.size - 1).sum(i => slip_after(shift, limit, i))
 
   // Neither duration is negative, or longer than the recording.
   spec recorded_ms = shift.samples[shift.samples.size - 1].at_ms - shift.samples[0].at_ms
   claim 0 <= result.slip_ms <= recorded_ms and 0 <= result.torque_phase_ms <= recorded_ms
 
-  // A shift that never outran its old gear has no slip.
-  claim if shift.samples.all(sample => not old_gear.is_outrun(sample)) { result.slip_ms == 0 }
+  // A shift that never outran the limit has no slip.
+  claim if shift.samples.all(sample => not limit.is_outrun(sample)) { result.slip_ms == 0 }
 
-  ends_ms = shift.slip_ends_ms()
   var slip_ms = 0
   for i in 0..shift.samples.size - 1 {
     (sample, next) = (shift.samples[i], shift.samples[i + 1])
-    if old_gear.is_outrun(sample) {
-      slip_ms += min(next.at_ms, ends_ms) - min(sample.at_ms, ends_ms)
-    }
+    if limit.is_outrun(sample) { slip_ms += next.at_ms - sample.at_ms }
   }
 
   Durations { slip_ms, torque_phase_ms: shift.released_ms - shift.engaged_ms }
 }
 
 // Whether any of the time that `measure` counts as slip is before `start_ms`, or after `end_ms`.
-pub fn Shift.slips_outside(self, old_gear: OldGear, start_ms: Int, end_ms: Int) -> Bool {
+pub fn Shift.slips_outside(self, limit: SpeedLimit, start_ms: Int, end_ms: Int) -> Bool {
   claim result == not every i, sample in @samples {
-    if slip_after(self, old_gear, i) > 0 {
-      start_ms <= sample.at_ms and sample.at_ms + slip_after(self, old_gear, i) <= end_ms
+    if slip_after(self, limit, i) > 0 {
+      start_ms <= sample.at_ms and sample.at_ms + slip_after(self, limit, i) <= end_ms
     }
   }
 
   for i in 0..@samples.size - 1 {
-    (from_ms, to_ms) = (@samples[i].at_ms, min(@samples[i + 1].at_ms, @slip_ends_ms()))
-    if from_ms < to_ms
-        and (from_ms < start_ms or to_ms > end_ms)
-        and old_gear.is_outrun(@samples[i]) {
-      return true
-    }
+    (sample, next) = (@samples[i], @samples[i + 1])
+    if (sample.at_ms < start_ms or next.at_ms > end_ms) and limit.is_outrun(sample) { return true }
   }
 
   false

@@ -1,13 +1,10 @@
 // At 1,000 rpm out, this allows 2,550 rpm in.
-const old_gear = OldGear { ratio: 2.5, tolerance_rpm: 50 }
+const limit = SpeedLimit { ratio: 2.5, tolerance_rpm: 50 }
 
 // The clutches engage at 100 ms and release at 250 ms. Each speed is a time and the input's rpm.
 fn slip_of(from_gear: Gear, to_gear: Gear, speeds: [(Milliseconds, Rpm)]) -> Int {
   samples = speeds.map(((at_ms, input_rpm)) => Sample { at_ms, input_rpm, output_rpm: 1000 })
-  measure(
-    Shift { from_gear, to_gear, engaged_ms: 100, released_ms: 250, samples },
-    old_gear,
-  ).slip_ms
+  measure(Shift { from_gear, to_gear, engaged_ms: 100, released_ms: 250, samples }, limit).slip_ms
 }
 
 test "slip starts just past the ratio and its tolerance" {
@@ -54,7 +51,7 @@ test "slip matches a count of the slipping milliseconds" (
 
   to_gear: Gear = if is_downshift { 1 } else { 3 }
   shift = Shift { from_gear: 2, to_gear, engaged_ms, released_ms, samples }
-  expect measure(shift, old_gear).slip_ms == expected
+  expect measure(shift, limit).slip_ms == expected
 }
 
 fn is_readable(to_gear: Int, engaged_ms: Int, released_ms: Int, times: [Int]) -> Bool {

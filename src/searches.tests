@@ -157,7 +157,9 @@ fn with_shifts(scene: fn(TestClient, List<Listed>)) {
   with_bounds(() => {
     staff = admin()
     expect staff.put("/gear-pairs/2/3", calibration("2.4999", 9, 5, (9, 1000))).status() == 204
-    expect staff.put("/gear-pairs/3/2", calibration("10", 100, 100, (100, 200))).status() == 204
+    expect staff.put("/gear-pairs/3/2", calibration("10", 100, 100, (100, 200), "new_gear"))
+        .status()
+      == 204
     (ann, bo) = (technician("ann"), technician("bo"))
     for i, (vin, started_at) in logs {
       log = log_of(List.filled_by(6, second => shift_number(second, i + second)), vin, started_at)

@@ -1,7 +1,7 @@
 // A vehicle's log of shifts, and the diagnosis of a whole log.
 import json { Json }
 import ./diagnosis { Bounds, Durations, Verdict }
-import ./measurement { Gear, OldGear, Shift }
+import ./measurement { Gear, SpeedLimit, Shift }
 
 // Each vehicle has one spelling, so that the same shift is always recognized.
 pub type Vin = Text
@@ -22,46 +22,63 @@ pub Log is Json
 
 pub data GearPair { from_gear: Gear, to_gear: Gear }
 
-// What the maker stores for a gear pair.
-pub data Calibration is Json { old_gear: OldGear, bounds: Bounds }
+fn gears_of(shift: Shift) -> GearPair {
+  GearPair { from_gear: shift.from_gear, to_gear: shift.to_gear }
+}
 
-// It keeps its calibration, so that the verdict can be explained after the maker has changed that.
+pub fn GearPair.is_downshift(self) -> Bool { @to_gear < @from_gear }
+
+// What the maker stores for a gear pair. It has just one of the two gears.
+pub data Calibration is Json { old_gear: SpeedLimit?, new_gear: SpeedLimit?, bounds: Bounds }
+
+// Slip is measured against the lower gear, since the input shaft is meant to outrun the other.
+pub fn Calibration.limit_for(self, gears: GearPair) -> SpeedLimit? {
+  claim result == if gears.to_gear < gears.from_gear { @new_gear } else { @old_gear }
+
+  if gears.is_downshift() { @new_gear } else { @old_gear }
+}
+
+// It keeps its limit and bounds, so that the verdict can be explained after the maker changes them.
 pub data DiagnosedShift {
   vin: Vin,
   engaged_at: Moment,
   gears: GearPair,
-  calibration: Calibration,
+  limit: SpeedLimit,
+  bounds: Bounds,
   durations: Durations,
   verdict: Verdict,
 }
 
 pub data NoBounds { gears: GearPair }
 
+// The pair is stored without the gear to measure it against, as downshifts once were.
+pub data NoLimit { gears: GearPair }
+
 // This shift's samples reach into the shift before or after it, and would count as slip there.
 pub data OverlappingSamples { shift_index: Int }
 
 // Whether all of shift `i`'s slip comes after the shift before it has released, and before the next
 // engages. At any other time, the log itself says that the vehicle was in another gear or shift.
-spec fn has_only_its_own_slip(log: Log, i: Int, old_gear: OldGear) -> Bool {
+spec fn has_only_its_own_slip(log: Log, i: Int, limit: SpeedLimit) -> Bool {
   if i < 0 or i >= log.shifts.size { return false }
   shift = log.shifts[i]
   every k, sample in shift.samples {
-    if measurement.slip_after(shift, old_gear, k) > 0 {
+    if measurement.slip_after(shift, limit, k) > 0 {
       (i == 0 or log.shifts[i - 1].released_ms <= sample.at_ms)
         and (i + 1 == log.shifts.size
-          or sample.at_ms + measurement.slip_after(shift, old_gear, k)
-            <= log.shifts[i + 1].engaged_ms)
+          or sample.at_ms + measurement.slip_after(shift, limit, k) <= log.shifts[i + 1].engaged_ms)
     }
   }
 }
 
 pub fn Log.diagnose(self, calibrations: Map<GearPair, Calibration>) -> List<DiagnosedShift>
     uses nothing {
-  // It only refuses a log if a gear pair has no bounds, or if a shift's slip isn't all its own.
+  // It only refuses a log if a gear pair has no bounds or limit, or a shift's slip isn't all its
+  // own.
   claim succeeds == every i, shift in @shifts {
-    calibrations.get(GearPair { from_gear: shift.from_gear, to_gear: shift.to_gear })
-        is some(stored)
-      and has_only_its_own_slip(self, i, stored.old_gear)
+    calibrations.get(gears_of(shift)) is some(stored)
+      and stored.limit_for(gears_of(shift)) is some(limit)
+      and has_only_its_own_slip(self, i, limit)
   }
 
   // Each shift gets exactly one verdict, from its own durations and its own gear pair's bounds.
@@ -71,15 +88,28 @@ pub fn Log.diagnose(self, calibrations: Map<GearPair, Calibration>) -> List<Diag
       found.vin == @vin
         and found.gears.from_gear == @shifts[i].from_gear
         and found.gears.to_gear == @shifts[i].to_gear
-        and calibrations.get(found.gears) == found.calibration
-        and found.durations == measurement.measure(@shifts[i], found.calibration.old_gear)
-        and found.verdict == diagnosis.judge(found.durations, found.calibration.bounds)
+        and calibrations.get(found.gears) is some(stored)
+        and stored.limit_for(found.gears) == found.limit
+        and stored.bounds == found.bounds
+        and found.durations == measurement.measure(@shifts[i], found.limit)
+        and found.verdict == diagnosis.judge(found.durations, found.bounds)
+    }
+  }
+
+  // A downshift whose input shaft never runs faster than the new gear allows is never a flare.
+  claim if succeeds {
+    every i, found in result {
+      if found.gears.to_gear < found.gears.from_gear
+          and calibrations.get(found.gears)?.new_gear is some(new_gear)
+          and @shifts[i].samples.all(sample => not new_gear.is_outrun(sample)) {
+        found.verdict != :flare
+      }
     }
   }
 
   // No shift is blamed for how fast the input shaft ran in another gear, or during another shift.
   claim if succeeds {
-    every i, found in result { has_only_its_own_slip(self, i, found.calibration.old_gear) }
+    every i, found in result { has_only_its_own_slip(self, i, found.limit) }
   }
 
   // A shift's time is exactly when its clutch engaged, and nothing is rounded or clamped.
@@ -97,14 +127,16 @@ pub fn Log.diagnose(self, calibrations: Map<GearPair, Calibration>) -> List<Diag
   }
 
   diagnosed = @shifts.map(shift => {
-    gears = GearPair { from_gear: shift.from_gear, to_gear: shift.to_gear }
+    gears = gears_of(shift)
     calibration = calibrations.get(gears) else fail NoBounds { gears }
-    durations = measurement.measure(shift, calibration.old_gear)
+    limit = calibration.limit_for(gears) else fail NoLimit { gears }
+    durations = measurement.measure(shift, limit)
     DiagnosedShift {
       vin: @vin,
       engaged_at: @started_at + Duration.from_ms(shift.engaged_ms),
       gears,
-      calibration,
+      limit,
+      bounds: calibration.bounds,
       durations,
       verdict: diagnosis.judge(durations, calibration.bounds),
     }
@@ -115,7 +147,7 @@ pub fn Log.diagnose(self, calibrations: Map<GearPair, Calibration>) -> List<Diag
   for i, shift in @shifts {
     start_ms = if i > 0 { @shifts[i - 1].released_ms } else { 0 }
     end_ms = if i + 1 < @shifts.size { @shifts[i + 1].engaged_ms } else { Int.max_value() }
-    if shift.slips_outside(diagnosed[i].calibration.old_gear, start_ms, end_ms) {
+    if shift.slips_outside(diagnosed[i].limit, start_ms, end_ms) {
       fail OverlappingSamples { shift_index: i }
     }
   }

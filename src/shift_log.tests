@@ -1,5 +1,5 @@
 import ./diagnosis { Milliseconds }
-import ./measurement { Sample }
+import ./measurement { Ratio, Sample }
 
 // The input shaft runs at twice the output's speed throughout.
 fn upshift(from_gear: Gear, engaged_ms: Milliseconds, released_ms: Milliseconds) -> Shift {
@@ -20,23 +20,25 @@ fn read_log(
   )
 }
 
+fn exactly(ratio: Ratio) -> SpeedLimit { SpeedLimit { ratio, tolerance_rpm: 0 } }
+
 fn calibrations() -> Map<GearPair, Calibration> {
   bounds = Bounds { max_slip_ms: 50, min_torque_phase_ms: 80, max_torque_phase_ms: 250 }
+  first = Calibration { old_gear: exactly(3), new_gear: none, bounds }
   Map.of_pairs([
-    (
-      GearPair { from_gear: 1, to_gear: 2 },
-      Calibration { old_gear: OldGear { ratio: 3, tolerance_rpm: 0 }, bounds },
-    ),
+    (GearPair { from_gear: 1, to_gear: 2 }, first),
     (
       GearPair { from_gear: 2, to_gear: 3 },
       Calibration {
-        old_gear: OldGear { ratio: 2, tolerance_rpm: 0 },
+        ..first,
+        old_gear: exactly(2),
         bounds: Bounds { ..bounds, max_torque_phase_ms: 150 },
       },
     ),
+    (GearPair { from_gear: 3, to_gear: 4 }, Calibration { ..first, old_gear: exactly(1.5) }),
     (
-      GearPair { from_gear: 3, to_gear: 4 },
-      Calibration { old_gear: OldGear { ratio: 1.5, tolerance_rpm: 0 }, bounds },
+      GearPair { from_gear: 2, to_gear: 1 },
+      Calibration { old_gear: none, new_gear: exactly(2), bounds },
     ),
   ])
 }
@@ -58,18 +60,19 @@ test "a gear pair with no bounds gets no verdict" {
 
 // The middle one of three shifts slips from `start_ms` to `end_ms`. The shift before it releases at
 // 200 ms, and the one after it engages at 3,000 ms.
-fn diagnose_slipping(start_ms: Milliseconds, end_ms: Milliseconds) -> List<Int> {
+fn diagnose_slipping(to_gear: Gear, start_ms: Milliseconds, end_ms: Milliseconds) -> List<Int> {
   speeds: [(Int, Int)] = [(0, 2000), (start_ms, 2001), (end_ms, 2000), (9000, 2000)]
   samples = speeds.map(((at_ms, input_rpm)) => Sample { at_ms, input_rpm, output_rpm: 1000 })
-  middle = Shift { ..upshift(2, 1500, 1600), samples }
+  middle = Shift { ..upshift(2, 1500, 1600), to_gear, samples }
   log = read_log([upshift(1, 0, 200), middle, upshift(1, 3000, 3200)]) else panic("it's valid")
   log.diagnose(calibrations()).map(shift => shift.durations.slip_ms)
 }
 
 test "a shift may slip from the previous release to the next engagement, and no further" {
-  expect diagnose_slipping(200, 3000) == [0, 2800, 0]
-  expect diagnose_slipping(199, 3000) fails OverlappingSamples { shift_index: 1 }
-  expect diagnose_slipping(200, 3001) fails OverlappingSamples { shift_index: 1 }
+  to_gear: Gear = each(1, 3)
+  expect diagnose_slipping(to_gear, 200, 3000) == [0, 2800, 0]
+  expect diagnose_slipping(to_gear, 199, 3000) fails OverlappingSamples { shift_index: 1 }
+  expect diagnose_slipping(to_gear, 200, 3001) fails OverlappingSamples { shift_index: 1 }
 }
 
 test "a shift has to engage after the previous one has released" {

@@ -10,7 +10,7 @@ import server/verbs { Verbs }
 import ./access { CalibratedPair, Logs, Shifts, Technician }
 import ./diagnosis { Verdict }
 import ./measurement
-import ./shift_log { DiagnosedShift, GearPair, NoBounds, OverlappingSamples }
+import ./shift_log { DiagnosedShift, GearPair, NoBounds, NoLimit, OverlappingSamples }
 
 pub fn add_routes(edit router: http.Router<Text>) {
   router.with(http.Options { max_body: 10 << 20, cpu: 2s }, group => {
@@ -25,15 +25,16 @@ data NewShift is Row { log_id: Id<Logs>, shift: DiagnosedShift }
 // The verdicts are in the order of the log's shifts.
 data Uploaded is Json { id: Id<Logs>, verdicts: List<Verdict> }
 
-// Whether `found` has the log's shift `i`, measured and judged by the calibration that it holds.
+// Whether `found` has the log's shift `i`, measured and judged by the limit and bounds that it
+// holds.
 spec fn is_diagnosis_of(found: DiagnosedShift, log: shift_log.Log, i: Int) -> Bool {
   if i < 0 or i >= log.shifts.size { return false }
   shift = log.shifts[i]
   found.vin == log.vin
     and found.engaged_at.micros() == log.started_at.micros() + 1000 * shift.engaged_ms
     and found.gears == GearPair { from_gear: shift.from_gear, to_gear: shift.to_gear }
-    and found.durations == measurement.measure(shift, found.calibration.old_gear)
-    and found.verdict == diagnosis.judge(found.durations, found.calibration.bounds)
+    and found.durations == measurement.measure(shift, found.limit)
+    and found.verdict == diagnosis.judge(found.durations, found.bounds)
 }
 
 // This is one transaction, so a log is saved whole or not at all.
@@ -47,11 +48,17 @@ fn upload(technician: Technician, edit tx: Tx, log: shift_log.Log) -> Created<Up
     items.size == log.shifts.size and every i, new in items { is_diagnosis_of(new.shift, log, i) }
   }
 
-  // Those are the bounds and the ratio that it has just read for the shift's own gear pair.
+  // Those are the bounds and the ratio that it has just read for the shift's own gear pair, and the
+  // ratio is the new gear's exactly if it's a downshift.
   claim before Tx.insert_all<Shifts, OneOwner, NewShift>(_, _, items, _) {
     any Tx.all<CalibratedPair>(_, _) returned stored {
       every new in items {
-        stored.has(CalibratedPair { gears: new.shift.gears, calibration: new.shift.calibration })
+        stored.has(CalibratedPair {
+          gears: new.shift.gears,
+          is_new_gear: new.shift.gears.to_gear < new.shift.gears.from_gear,
+          limit: new.shift.limit,
+          bounds: new.shift.bounds,
+        })
       }
     }
   }
@@ -66,11 +73,16 @@ fn upload(technician: Technician, edit tx: Tx, log: shift_log.Log) -> Created<Up
   }
 
   pairs = tx.all<CalibratedPair>("select * from {access.gear_pairs()}")
-  shifts = log.diagnose(Map.of(pairs, pair => (pair.gears, pair.calibration))) catch refusal {
+  shifts = log.diagnose(Map.of(pairs, pair => (pair.gears, pair.calibration()))) catch refusal {
     match refusal {
       NoBounds { gears } => fail error.new(
         422,
         "No bounds are stored for a shift from gear {gears.from_gear} to gear {gears.to_gear}.",
+        code: "no_bounds",
+      )
+      NoLimit { gears } => fail error.new(
+        422,
+        "A shift from gear {gears.from_gear} to gear {gears.to_gear} has no new gear stored. Staff need to set its new_gear, by PUT /gear-pairs/{gears.from_gear}/{gears.to_gear}.",
         code: "no_bounds",
       )
       OverlappingSamples { shift_index } => fail error.new(

@@ -96,7 +96,7 @@ test "each shift is measured and judged by what's stored for its own gear pair" 
     pairs: [(Gear, Gear, Text)] = [
       (1, 2, calibration("2.5", 10, 400, (80, 250))),
       (1, 3, calibration("2.6", 120, 30, (81, 251))),
-      (2, 1, calibration("1.4", 12, 160, (151, 252))),
+      (2, 1, calibration("1.5", 12, 260, (151, 252), "new_gear")),
       (2, 3, calibration("1.9", 13, 500, (83, 149))),
     ]
 
@@ -115,7 +115,6 @@ test "each shift is measured and judged by what's stored for its own gear pair" 
     reply = technician("ann").post("/logs", log_of(shifts))
     expect reply.json_at("verdicts") == `["normal","flare","harsh","tie_up"]`
 
-    // The downshift would be a flare if its slip went on after the release.
     saved = test_db.rows("""
       select concat_ws(' ', from_gear, to_gear, slip_ms, torque_phase_ms, verdict,
         ratio, tolerance_rpm, max_slip_ms, min_torque_phase_ms, max_torque_phase_ms)
@@ -124,7 +123,7 @@ test "each shift is measured and judged by what's stored for its own gear pair" 
     expect saved.map(columns => columns[0] else "") == [
       "1 2 100 150 normal 2.5000 10 400 80 250",
       "1 3 40 150 flare 2.6000 120 30 81 251",
-      "2 1 150 150 harsh 1.4000 12 160 151 252",
+      "2 1 200 150 harsh 1.5000 12 260 151 252",
       "2 3 200 150 tie_up 1.9000 13 500 83 149",
     ]
   })
