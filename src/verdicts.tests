@@ -76,6 +76,47 @@ test "verdicts are filtered by vehicle, gear pair, date or verdict" {
   })
 }
 
+const search_paths: [Str] = ["/shifts", "/shifts/counts", "/shifts.csv"]
+
+test "a parameter that a search doesn't take is refused by name" {
+  mistakes: [(Str, Str)] = [
+    ("/shifts.csv?vin={sedan}", "vin"),
+    ("/shifts.csv?limit=1", "limit"),
+    ("/shifts/counts?after=", "after"),
+    ("/shifts?fitler=x", "fitler"),
+  ]
+
+  with_shifts(ann => {
+    for (path, name) in mistakes {
+      refused = ann.get(path)
+      expect refused.status() == 400 and refused.text_at("error").contains(name)
+    }
+
+    expect slips_in(ann.get("/shifts?limit=1")) == [3]
+  })
+}
+
+test "a filter that looks for an impossible verdict or VIN is refused" {
+  with_shifts(ann => {
+    for path in search_paths {
+      for filter in [
+        "verdict = 'tie-up'",
+        "from_gear = 1 and verdict != 'Normal'",
+        "verdict in ('flare', 'x')",
+      ] {
+        refused = ann.get("{path}?filter={filter.percent_encode()}")
+        expect refused.status() == 400
+        expect Verdict.all.all(verdict => refused.text_at("error").contains(verdict.name))
+      }
+
+      expect ann.get("{path}?filter=vin%3D'1hgcm82633a004352'").status() == 400
+      for filter in ["verdict = 'tie_up'", "vin contains '4352'", "vin = '1HGCM82633AO04352'"] {
+        expect ann.get("{path}?filter={filter.percent_encode()}").status() == 200
+      }
+    }
+  })
+}
+
 test "a shift is dated by the moment in UTC that its clutch engaged, however odd that is" {
   with_bounds(() => {
     ann = technician("ann")
