@@ -9,6 +9,7 @@ import ./gear_pairs { calibration }
 import ./measurement { Shift }
 import ./model { Listed }
 import ./uploads { log_of, sedan, upshift, with_bounds }
+import ./verdicts { search_paths }
 
 with scenarios
 
@@ -197,6 +198,103 @@ test "each field can be filtered by, and sorted either way across pages" {
           Search { filter, sort: [SortKey { field, is_descending }], page_size: 5 },
           all,
         )
+      }
+    }
+  })
+}
+
+// ## Mistaken searches
+
+table Spelling | value: Str           | fits: Field? {
+  flare        | "flare"              | :verdict
+  tie_up       | "tie_up"             | :verdict
+  harsh        | "harsh"              | :verdict
+  normal       | "normal"             | :verdict
+  hyphen       | "tie-up"             | none
+  capital      | "Normal"             | none
+  padded       | "flare "             | none
+  empty        | ""                   | none
+  vin          | "1HGCM82633A004352"  | :vin
+  vin_with_o   | "1HGCM82633AO04352"  | :vin
+  small_vin    | "1hgcm82633a004352"  | none
+  short_vin    | "1HGCM82633A00435"   | none
+  long_vin     | "1HGCM82633A0043520" | none
+  accented_vin | "1HGCM82633A0043É"   | none
+}
+
+// $field stands for the field, $text for the text that's tried, and $good for one that fits.
+table Form         | pattern: Str                   | is_exact: Bool {
+  equal            | "$field = $text"               | true
+  mirrored         | "$text = $field"               | true
+  quoted           | "`$field` = $text"             | true
+  differs          | "$field != $text"              | true
+  mirrored_differs | "$text != $field"              | true
+  first_of         | "$field in ($text, $good)"     | true
+  not_last_of      | "$field not in ($good, $text)" | true
+  below            | "$field < $text"               | false
+  at_least         | "$field >= $text"              | false
+  contains         | "$field contains $text"        | false
+  lacks            | "$field not contains $text"    | false
+  starts_with      | "$field starts_with $text"     | false
+  like             | "$field like $text"            | false
+}
+
+table Wrapper     | pattern: Str {
+  negated         | "not ($)"
+  first_of_both   | "($) and from_gear = 1"
+  last_of_both    | "verdict = 'flare' and ($)"
+  first_of_either | "($) or slip_ms > 0"
+  needless        | "true or ($)"
+}
+
+type Wrappers = List<Wrapper> where it.size <= 4
+data Lookup { is_vin: Bool, form: Form, spelling: Spelling, wrappers: Wrappers }
+
+fn check_lookup(client: TestClient, lookup: Lookup) {
+  (field, good) = if lookup.is_vin {
+    (Field.vin, Spelling.vin)
+  } else {
+    (Field.verdict, Spelling.harsh)
+  }
+
+  var filter = lookup.form.pattern
+    .replace("$field", field.name)
+    .replace("$text", "'{lookup.spelling.value}'")
+    .replace("$good", "'{good.value}'")
+  for wrapper in lookup.wrappers { filter = wrapper.pattern.replace("$", filter) }
+
+  status = if lookup.form.is_exact and lookup.spelling.fits != field { 400 } else { 200 }
+  for path in search_paths {
+    expect client.get("{path}?filter={filter.percent_encode()}").status() == status
+  }
+}
+
+test "a filter is refused exactly if it looks, anywhere, for a text that its field can't have" (
+  lookups: [Lookup; 30],
+) {
+  set_time_limit(5m)
+  with_bounds(() => {
+    ann = technician("ann")
+    for lookup in lookups { check_lookup(ann, lookup) }
+  })
+}
+
+test "a search is refused exactly if it has a parameter that its route doesn't read" (other: Text) {
+  set_time_limit(5m)
+  names: List<Text> = ["filter", "sort", "limit", "after", "Filter", "filter ", "filter[]", other]
+  with_bounds(() => {
+    ann = technician("ann")
+    for path in search_paths {
+      for name in names + Field.all.map(field => "{field.name}") {
+        is_read = name is "filter" | "sort" or (path == "/shifts" and name is "limit" | "after")
+
+        // Each byte is escaped, since a name is the same however it's written.
+        written = name.bytes.map(byte => "%{Int(byte).hex(2)}").join("")
+        value = if name == "limit" { "1" } else { "" }
+        beside = if name == "sort" { "filter=true" } else { "sort=vin" }
+        for query in ["{written}={value}", "{beside}&{written}={value}&"] {
+          expect ann.get("{path}?{query}").status() == if is_read { 200 } else { 400 }
+        }
       }
     }
   })

@@ -76,7 +76,7 @@ test "verdicts are filtered by vehicle, gear pair, date or verdict" {
   })
 }
 
-const search_paths: [Str] = ["/shifts", "/shifts/counts", "/shifts.csv"]
+pub const search_paths: [Str] = ["/shifts", "/shifts/counts", "/shifts.csv"]
 
 test "a parameter that a search doesn't take is refused by name" {
   mistakes: [(Str, Str)] = [
