@@ -25,9 +25,6 @@
    sent again a millisecond later, or with the letter O for a zero, gets a second set of verdicts,
    which could be claimed twice. The alternative is to refuse a vehicle's shifts whose clutch times
    overlap, and a VIN with I, O or Q.
-10. **Should a mistaken search be refused?** Here an unknown parameter is ignored, so
-    `/shifts.csv?vin=…` exports all of the dealer's vehicles. And `verdict = 'tie-up'` or a VIN in
-    small letters just matches nothing. The alternative is 400 for each.
 11. **Should a withdrawn log leave a record?** Here any technician can erase verdicts that are
     already in a claim, and upload other samples for the same shifts. Only the server's log shows it.
 12. **Should staff be kept from verdicts?** No route shows them any. But they choose a new
@@ -66,6 +63,8 @@
 - A shift's `date` is the day in UTC on which its clutch engaged.
 - A log's samples aren't kept. To judge it by new bounds, withdraw it and upload it again.
 - Any of a dealer's technicians may withdraw any of its logs.
+- The 400 for a mistaken search names the unknown parameter, or lists the four verdicts. Comparisons
+  such as `contains`, `like` and `<` take any text.
 - An export puts `'` before a VIN that a spreadsheet would take for a number.
 - An export that would have too many rows gets 422, and is never cut short.
 - A technician works for one dealer. Their logs stay with it when they're removed.

@@ -84,8 +84,12 @@ The verdict is the first of these that applies:
 
 The last three take a `filter` on any field that's listed, such as `from_gear = 1 and to_gear = 2`,
 and a `sort` such as `vin,-date`, where a minus sign means descending. For another page, pass a page's
-`next` as `after`. An upload that a technician sends again within a day, with the same
-`idempotency-key` header, gets the first reply, or 409 if its log has been withdrawn.
+`next` as `after`, and for a shorter one pass a `limit`. Those two are only for the list, and any other
+parameter gets 400. So does a filter that compares `verdict` by `=`, `!=` or `in` with anything but a
+verdict's name, or `vin` with anything but 17 capital letters and digits.
+
+An upload that a technician sends again within a day, with the same `idempotency-key` header, gets the
+first reply, or 409 if its log has been withdrawn.
 
 Each copy of the server runs three of an account's requests at a time. The others wait their turn,
 and get 429 after 20 seconds. Signing out and changing a password never wait for one.
@@ -142,5 +146,6 @@ Nor do they say that the definition of slip suits a real gearbox: see questions 
   times at once. Nobody reads part of one.
 - Filters, sorting, pages and counts, and that an export matches its list. src/searches.tests tries
   generated searches on every field, and test/largest.py compares the two on 10,000 shifts.
+- Refusing a mistaken search, and no other, on generated filters and parameters.
 - One account's slow requests don't take all of the database's connections. Five accounts' can.
 - Signing in, and what's only for staff.

@@ -1,14 +1,15 @@
 // Technicians list, count and export their dealer's verdicts. All three run the same query.
 import csv { Csv }
 import error
-import filters
+import filters { Filter }
 import json { Json }
 import sql { Row }
 import time { Date }
+import url
 import uuid { Uuid }
 import server/db { Page, Tx }
 import server/db_query { column }
-import server/http
+import server/http { Request }
 import server/owned
 import server/row
 import server/sheets
@@ -16,6 +17,7 @@ import server/verbs { Verbs }
 import ./access { Technician }
 import ./diagnosis { Verdict }
 import ./measurement { Ratio }
+import ./shift_log { Vin }
 
 pub fn add_routes(edit router: http.Router<Text>) {
   // A short filter can still read all of a dealer's shifts.
@@ -70,24 +72,63 @@ fn shift_table(technician: Technician) -> db_query.Table {
 
 data Search is http.Query { filter: Text = "", sort: Text = "" }
 
-fn Search.query(self, technician: Technician) -> db_query.Query {
+// A mistaken search is refused, since its answer would pass for the right one. `others` names the
+// parameters that the route reads besides the search's own.
+fn Search.query(
+  self,
+  technician: Technician,
+  request: Request,
+  others: [Str] = [],
+) -> db_query.Query {
+  (_, query_string) = request.target().cut('?')
+  for parameter in url.parse_query(query_string else "") {
+    if parameter.name is not "filter" | "sort" and not others.has(parameter.name) {
+      fail error.with_field(error.bad_request("isn't a parameter of this route"), parameter.name)
+    }
+  }
+
   filter = if @filter.is_blank() { filters.everything() } else { filters.parse(@filter) }
+  check_lookups(filter)
   sort = filters.parse_sort(if @sort.is_blank() { "-engaged_at" } else { @sort })
   db_query.build("shifts", filter, sort, _ => shift_table(technician))
+}
+
+// Fails if any part of the filter tests a field for equality with a text that it can't have.
+fn check_lookups(filter: Filter) {
+  match filter {
+    :all_of(parts) | :any_of(parts) | :none_of(parts) => for part in parts { check_lookups(part) }
+    :compare(:field(field), :equal, :value(value))
+      | :compare(:value(value), :equal, :field(field)) => check_lookup(field.text, value)
+    :one_of(:field(field), values) => for value in values { check_lookup(field.text, value) }
+    :compare(_, _, _) | :one_of(_, _) | :is_null(_) => {}
+    :exists(_, _) => {}  // A shift has no relations, so the library refuses this.
+  }
+}
+
+fn check_lookup(field: Str, value: filters.Value) {
+  :text(text) = value else return
+  if field == "verdict" and Verdict.from_name(text) is none {
+    fail error.bad_request("A verdict is one of flare, tie_up, harsh and normal.")
+  }
+
+  if field == "vin" and Vin.of(text) is none {
+    fail error.bad_request("A vin is 17 capital letters and digits.")
+  }
 }
 
 fn list(
   technician: Technician,
   edit tx: Tx,
+  request: Request,
   search: Search,
   paging: owned.Wanted<500>,
 ) -> Page<Entry> {
-  search.query(technician).page_in<Entry>(edit tx, paging.page())
+  search.query(technician, request, ["limit", "after"]).page_in<Entry>(edit tx, paging.page())
 }
 
 data Counts is Json, Row { flare: Int, tie_up: Int, harsh: Int, normal: Int, total: Int }
 
-fn count(technician: Technician, edit tx: Tx, search: Search) -> Counts {
+fn count(technician: Technician, edit tx: Tx, request: Request, search: Search) -> Counts {
   row.required(tx.one<Counts>("""
     select
       count(*) filter (where verdict = 'flare') as flare,
@@ -95,17 +136,17 @@ fn count(technician: Technician, edit tx: Tx, search: Search) -> Counts {
       count(*) filter (where verdict = 'harsh') as harsh,
       count(*) filter (where verdict = 'normal') as normal,
       count(*) as total
-    from {search.query(technician).rows<Entry>()}
+    from {search.query(technician, request).rows<Entry>()}
     """))
 }
 
 // The sheet is built in memory, so that a client gets all of it or an error, and never a part.
 const max_export_rows = 100_000
 
-fn export_sheet(technician: Technician, search: Search) -> http.Response {
+fn export_sheet(technician: Technician, request: Request, search: Search) -> http.Response {
   var sheet = csv.Writer.for_people(','), row_count = 0
   sheet.write_header<Entry>()
-  db.each_batch(search.query(technician).select<Entry>(), entries => {
+  db.each_batch(search.query(technician, request).select<Entry>(), entries => {
     row_count += entries.size
     if row_count > max_export_rows {
       fail error.new(
