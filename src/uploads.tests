@@ -265,6 +265,51 @@ test "a shift can't get a second verdict, even from a log that starts at another
   })
 }
 
+fn readme_log(start: Str, vin: Str = sedan) -> Text {
+  shift = recorded(1, 2, [(1000, 2500), (1050, 2800), (1130, 2400), (1400, 1500)])
+  log_of([shift], vin, "2027-01-05T{start}Z")
+}
+
+test "a log is refused if its clutch times share a moment with a saved shift's" {
+  with_bounds(() => {
+    ann = technician("ann")
+    expect ann.post("/logs", readme_log("09:30:00")).status() == 201
+    for start in ["09:30:00.001", "09:30:00.150", "09:29:59.850"] {
+      refused = ann.post("/logs", readme_log(start))
+      expect refused.status() == 409 and refused.text_at("code") == "already_uploaded"
+    }
+
+    expect saved_shifts() == 1
+    for start in ["09:30:00.151", "09:29:59.849999"] {
+      expect ann.post("/logs", readme_log(start)).status() == 201
+    }
+
+    expect technician("bo").post("/logs", readme_log("09:30:00.001")).status() == 201
+  })
+}
+
+test "a log is refused if its VIN has the letter O for a zero" {
+  with_bounds(() => {
+    refused = technician("ann").post("/logs", readme_log("09:30:00", "1HGCM82633AO04352"))
+    expect refused.status() == 400 and refused.text_at("field") == "vin" and saved_shifts() == 0
+  })
+}
+
+test "of two copies that are sent at once, a millisecond apart, one is saved until it's withdrawn" {
+  with_bounds(() => {
+    north = new_dealer("North")
+    for name in ["ann", "bo"] { expect hire(north, name).status() == 201 }
+    senders = [signed_in("ann"), signed_in("bo")]
+    logs = [readme_log("09:30:00"), readme_log("09:30:00.001")]
+    replies = simulate(only: [], () => tasks.map_index(2, i => senders[i].post("/logs", logs[i])))
+    expect replies.map(reply => reply.status()).sorted() == [201, 409] and saved_shifts() == 1
+
+    (winner, loser) = if replies[0].status() == 201 { (0, 1) } else { (1, 0) }
+    expect senders[winner].delete("/logs/{replies[winner].text_at("id")}").status() == 204
+    expect senders[loser].post("/logs", logs[loser]).status() == 201 and saved_shifts() == 1
+  })
+}
+
 test "a dealer can't tell that another has uploaded the same log" {
   with_bounds(() => {
     for name in ["ann", "bo"] {
