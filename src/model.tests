@@ -2,9 +2,10 @@
 // The model is written from README.md and NOTES.md, and calls none of the program's own code.
 import csv { Csv }
 import json { Json }
+import tasks
 import server/scenarios { TestClient, kill, start }
-import ./accounts { admin }
-import ./dealers { technician }
+import ./accounts { admin, signed_in }
+import ./dealers { hire, new_dealer, technician }
 import ./gear_pairs { calibration }
 import ./main { with_server }
 
@@ -36,8 +37,10 @@ data Stored { ratio_step: Few, tolerance_step: Few, max_slip_ms: Few, min_ms: Fe
 data Planned { pair: Pair, torque_phase_ms: Few, speed_steps: [Few; 6] }
 type Plans = List<Planned> where 1 <= it.size <= 3
 
-// Its shifts are a second apart, and it starts up to three seconds after `first_start`.
-data Upload { dealer: Dealer, vehicle: Vehicle, start_second: Few, shifts: Plans }
+data Lag { milliseconds: Few, has_extra_microsecond: Bool }
+
+// Its shifts are a second apart, and it starts `start_second` and its lag after `first_start`.
+data Upload { dealer: Dealer, vehicle: Vehicle, start_second: Few, lag: Lag, shifts: Plans }
 
 const first_start = Moment.from_seconds(1_799_193_598)  // two seconds before midnight
 
@@ -47,6 +50,7 @@ type Action =
   | set_bounds(Pair, Stored)
   | upload(Upload)
   | upload_out_of_order(Upload, Flaw)
+  | upload_again(Few, Lag)
   | withdraw(Dealer, Few)
   | crash
 
@@ -89,10 +93,14 @@ fn Planned.sent(self, first_ms: Int) -> SentShift {
   }
 }
 
+fn Lag.duration(self) -> Duration {
+  1ms * @milliseconds + if @has_extra_microsecond { 1us } else { 0us }
+}
+
 fn Upload.sent(self) -> SentLog {
   SentLog {
     vin: @vehicle.vin,
-    started_at: first_start + Duration.from_seconds(@start_second),
+    started_at: first_start + Duration.from_seconds(@start_second) + @lag.duration(),
     shifts: List.filled_by(@shifts.size, i => @shifts[i].sent(1000 * i)),
   }
 }
@@ -156,6 +164,13 @@ fn expected_row(log: SentLog, shift: SentShift, stored: Stored) -> Listed {
   }
 }
 
+// Whether the vehicle had both clutches engaged, for both shifts, at any one moment.
+fn Listed.overlaps(self, other: Listed) -> Bool {
+  released_at =
+    min(@engaged_at + 1ms * @torque_phase_ms, other.engaged_at + 1ms * other.torque_phase_ms)
+  @vin == other.vin and max(@engaged_at, other.engaged_at) <= released_at
+}
+
 // `clients` and `rows` have an item for each dealer. `log_ids` keeps those that were withdrawn.
 type Model {
   staff: TestClient,
@@ -163,6 +178,7 @@ type Model {
   stored: Map<Pair, Stored> = Map(),
   rows: [List<Listed>; 2] = [[], []],
   log_ids: List<Text> = [],
+  uploads: List<Upload> = [],
 }
 
 fn Model.set_bounds(edit self, pair: Pair, stored: Stored) {
@@ -172,6 +188,7 @@ fn Model.set_bounds(edit self, pair: Pair, stored: Stored) {
 }
 
 fn Model.upload(edit self, upload: Upload) {
+  @uploads.push(upload)
   log = upload.sent()
   reply = @clients[Int(upload.dealer)].post("/logs", json.encode(log))
   var new_rows = List<Listed>()
@@ -185,7 +202,7 @@ fn Model.upload(edit self, upload: Upload) {
   }
 
   edit rows = @rows[Int(upload.dealer)]
-  if new_rows.any(new => rows.any(row => row.vin == new.vin and row.engaged_at == new.engaged_at)) {
+  if new_rows.any(new => rows.any(row => row.overlaps(new))) {
     expect reply.status() == 409
     return
   }
@@ -213,6 +230,9 @@ fn Model.act(edit self, action: Action) {
       reply = @clients[Int(upload.dealer)].post("/logs", json.encode(upload.sent_with(flaw)))
       expect reply.status() == 400 and reply.contains("clutch times are out of order")
     }
+    :upload_again(nth_newest, lag) => if @uploads.reversed().get(nth_newest) is some(earlier) {
+      @upload(Upload { ..earlier, lag })
+    }
     :withdraw(dealer, nth_newest) => @withdraw(dealer, nth_newest)
     :crash => {
       kill()
@@ -235,19 +255,55 @@ fn Model.compare(self) {
 }
 
 // So that most actions have something to act on, it starts with bounds for all but the last pair,
-// and with two uploads.
+// and with two uploads, which are then sent again with other lags.
 test "the server agrees with a plain list of each dealer's verdicts" (
   first_bounds: [Stored; 3],
   first_uploads: [Upload; 2],
+  other_lags: [Lag; 2],
   actions: Actions,
 ) {
   set_time_limit(5m)
   with_server(() => {
     var model = Model { staff: admin(), clients: [technician("ann"), technician("bo")] }
     for i, stored in first_bounds { model.set_bounds(Pair.all[i], stored) }
-    for action in first_uploads.map(upload => Action.upload(upload)) + actions {
+    repeats = other_lags.map(lag => Action.upload_again(1, lag))
+    for action in first_uploads.map(upload => Action.upload(upload)) + repeats + actions {
       model.act(action)
       model.compare()
     }
+  })
+}
+
+test "logs that colleagues send at once are saved if, and only if, they overlap none that is" (
+  stored: Stored,
+  sent: [(Lag, Planned); 3],
+) {
+  set_time_limit(5m)
+  logs = sent.map(((lag, planned)) => {
+    shifts: Plans = [Planned { ..planned, pair: :up }]
+    Upload { dealer: :ann, vehicle: :sedan, start_second: 0, lag, shifts }.sent()
+  })
+
+  with_server(() => {
+    expect admin().put("/gear-pairs/1/2", stored.body(:up)).status() == 204
+    north = new_dealer("North")
+    senders = ["ann", "bo", "cy"].map(name => {
+      expect hire(north, name).status() == 201
+      signed_in(name)
+    })
+
+    statuses = simulate(
+      only: [],
+      () => tasks.map_index(3, i => senders[i].post("/logs", json.encode(logs[i])).status()),
+    )
+    rows = logs.map(log => expected_row(log, log.shifts[0], stored))
+    for i, row in rows {
+      is_blocked =
+        [0, 1, 2].any(other => other != i and statuses[other] == 201 and rows[other].overlaps(row))
+      expect statuses[i] == if is_blocked { 409 } else { 201 }
+    }
+
+    expect senders[0].get("/shifts/counts").int_at("total")
+      == statuses.count(status => status == 201)
   })
 }

@@ -88,3 +88,13 @@ test "a log needs a shift, a VIN and a plausible start" {
     is not none
   expect read_log(shifts, started_at: each("1969-12-31T23:59:59Z", "3000-01-01T00:00:00Z")) is none
 }
+
+test "a VIN may have any digit or capital but I, O and Q, in any place" {
+  for byte in 0..128 {
+    is_allowed = "0123456789ABCDEFGHJKLMNPRSTUVWXYZ".has(u8(byte))
+    for place in 0..17 {
+      vin = "{"1".repeat(place)}{Char(u8(byte))}{"1".repeat(16 - place)}"
+      expect (read_log([upshift(1, 0, 200)], vin) is not none) == is_allowed
+    }
+  }
+}
