@@ -21,10 +21,6 @@
 8. **How far apart may samples be?** Here there's no limit, so a shift with two samples that are 15
    minutes apart, and none during it, is normal. The alternative is to refuse a gap that's longer
    than `max_slip_ms`.
-9. **When are two shifts the same?** Here their VINs and times have to match exactly. A log that's
-   sent again a millisecond later, or with the letter O for a zero, gets a second set of verdicts,
-   which could be claimed twice. The alternative is to refuse a vehicle's shifts whose clutch times
-   overlap, and a VIN with I, O or Q.
 11. **Should a withdrawn log leave a record?** Here any technician can erase verdicts that are
     already in a claim, and upload other samples for the same shifts. Only the server's log shows it.
 12. **Should staff be kept from verdicts?** No route shows them any. But they choose a new
@@ -44,19 +40,20 @@
    engaged.
 9. One account can't take all of the database's connections, and so shut other dealers out.
 10. A downshift whose input shaft never runs faster than the new gear allows is never a flare.
+11. No upload is saved whose shift overlaps one that its dealer already has for that vehicle.
 
 ## Other rules
 - A gear pair that's sent with the wrong one of `old_gear` and `new_gear`, both or neither gets 400.
 - A verdict's `ratio` and `tolerance_rpm` are those that it was measured against. So a downshift that
   an earlier release saved has its old gear's.
 - A log is refused whole: with 400 if it's invalid, with 422 if one of its gear pairs has no bounds
-  or it would break rule 8, and with 409 if the dealer already has one of its shifts.
-- Two shifts are the same if they have the same VIN and their clutches engaged at the same moment,
-  to the microsecond.
+  or it would break rule 8, and with 409 if it would break rule 11.
+- Shifts that an earlier release saved may overlap each other, or have a VIN with I, O or Q. They stay,
+  and can be found and withdrawn. A new log may overlap none of them.
 - A log lists its shifts in order, and each has to engage after the one before has released.
 - A log needs at least one shift. A shift needs two or more samples, each later than the one before,
   which cover the time from its engagement to its release.
-- A VIN is 17 capital letters and digits. Its check digit isn't tested.
+- An upload's VIN is 17 capital letters and digits, without I, O or Q. Its check digit isn't tested.
 - Gears are 1 to 99, so neutral and reverse aren't diagnosed. Speeds are 0 to 100,000 rpm. A ratio is
   above 0 and up to 1,000, with four decimal places at most. A log starts in the years 1970 to 2999,
   and may run for 30 days.

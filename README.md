@@ -88,6 +88,10 @@ and a `sort` such as `vin,-date`, where a minus sign means descending. For anoth
 parameter gets 400. So does a filter that compares `verdict` by `=`, `!=` or `in` with anything but a
 verdict's name, or `vin` with anything but 17 capital letters and digits.
 
+A log gets 409 `already_uploaded` if the time from one of its shifts' engagement to its release, both
+included, shares a moment with that of a shift that the dealer has for the same VIN. A copy that's
+further off in time isn't recognized, and gets verdicts of its own. A VIN with I, O or Q gets 400.
+
 An upload that a technician sends again within a day, with the same `idempotency-key` header, gets the
 first reply, or 409 if its log has been withdrawn.
 
@@ -113,6 +117,7 @@ and get 429 after 20 seconds. Signing out and changing a password never wait for
   bounds that it has just read for the shift's own gear pair. For a downshift, that ratio was stored
   as its new gear's. It only succeeds if the database says that it added them all,
   and then its reply has those rows' verdicts, in order.
+- An upload only saves shifts after the database has taken a row for their log, and under that row.
 - A caller is only let in as a technician after the library has looked up their own account among a
   dealer's technicians, and found it. That they then get that dealer's rows is only tested.
 
@@ -133,6 +138,8 @@ Nor do they say that the definition of slip suits a real gearbox: see questions 
 - The database refuses a verdict that doesn't follow from the durations and bounds in its row, any
   update of a saved shift, a negative duration, and a dealer's second verdict for the same VIN and
   microsecond. It doesn't count a log's shifts, so another program could add or delete one.
+- The database refuses a log whose clutch times overlap those of another for the same dealer and VIN,
+  even if they're sent at once. That a log's row has its shifts' times is only tested.
 
 **Only tested:**
 - No dealer sees or changes another's shifts. src/access.tests tries each route as another dealer and
@@ -142,6 +149,7 @@ Nor do they say that the definition of slip suits a real gearbox: see questions 
   depend on other dealers' data.
 - Storing and loading the bounds, accepting a valid log, reading its verdicts and dates back, and
   withdrawing it. src/model.tests compares those with a plain model, on generated actions.
+- Upgrading keeps the saved verdicts and gear pairs, and new logs can't overlap the old ones.
 - A log is saved whole or not at all through crashes and lost replies, and once if it's sent several
   times at once. Nobody reads part of one.
 - Filters, sorting, pages and counts, and that an export matches its list. src/searches.tests tries

@@ -130,6 +130,13 @@ Shifts is tables.OfTenant {
 
 pub fn Technician.shifts(self) -> sql.Rows<Shifts> { Shifts.readable(@dealer) }
 
+// Transactions that lock the same vehicle for the same dealer take turns.
+pub fn Technician.lock_vehicle(self, edit tx: Tx, vin: Str) {
+  _ = tx.one<Text>(
+    "select pg_advisory_xact_lock(hashtextextended({@dealer.id}::text || {vin}, 0))::text"
+  )
+}
+
 // main.stet lists the functions that may call these two.
 pub fn Technician.writable_logs(self) -> sql.Writable<Logs> { Logs.writable(@dealer) }
 pub fn Technician.writable_shifts(self) -> sql.Writable<Shifts> { Shifts.writable(@dealer) }

@@ -2,6 +2,7 @@ import server/access_test { Customer }
 import server/request_search { Seed }
 import server/scenarios
 import ./accounts { admin, signed_in }
+import ./database { save_again }
 import ./dealers { hire, new_dealer }
 import ./gear_pairs { calibration }
 import ./uploads { log_of, upshift, with_bounds }
@@ -16,10 +17,12 @@ fn set_up_dealer(name: Str) -> Customer {
   spare_id = hire(technicians, "{name}-spare").text_at("id")
   technician = signed_in(name)
 
-  // A leak is recognized by the dealer's name, so that goes in the VIN.
+  // A leak is recognized by the dealer's name, so that goes in a VIN, which no upload may have.
   vin = name.upper_ascii().first_bytes(17).pad_end(17, '0')
-  expect technician.post("/logs", log_of([upshift(1), upshift(2, slip_ms: 99)], vin)).status()
-    == 201
+  real_vin = vin.replace("I", "1").replace("O", "0").replace("Q", "0")
+  uploaded = technician.post("/logs", log_of([upshift(1), upshift(2, slip_ms: 99)], real_vin))
+  expect uploaded.status() == 201
+  save_again(uploaded.text_at("id"), vin)
   _ = technician.get("/shifts?after={technician.get("/shifts?limit=1").text_at("next")}")
   for path in ["/shifts", "/shifts/counts", "/shifts.csv"] {
     expect technician.get("{path}?filter=vin%3D'{vin}'&sort=date").status() == 200

@@ -108,5 +108,31 @@ pub Migrations is db.Schema {
         alter table gear_pair alter column is_new_gear drop default
         """,
     ).block_rollback(),
+    // A log keeps the times from each of its shifts' engagement to its release, and those may not
+    // overlap another's for the same dealer and vehicle. Each part of that rule is a range, so that
+    // it needs no extension. The logs that are already saved may overlap each other, so they get
+    // different numbers. A new log's number is null, which makes a range that overlaps them all.
+    db.step(
+      "keep_logs_apart",
+      """
+        alter table log add column vin text, add column torque_phases tstzmultirange,
+          add column old_number bigint;
+        update log set vin = saved.vin, torque_phases = saved.phases, old_number = saved.number
+        from (
+          select log.id, row_number() over () as number, coalesce(min(shift.vin), '') as vin,
+            coalesce(range_agg(tstzrange(engaged_at,
+              engaged_at + torque_phase_ms * interval '1 millisecond', '[]'))
+              filter (where engaged_at is not null), tstzmultirange()) as phases
+          from log left join shift on shift.dealer_id = log.dealer_id and shift.log_id = log.id
+          group by log.id) saved
+        where saved.id = log.id;
+        create type text_range as range (subtype = text, collation = "C");
+        alter table log alter column vin set not null, alter column torque_phases set not null,
+          add constraint logs_never_overlap exclude using gist (
+            text_range(dealer_id::text || vin, dealer_id::text || vin, '[]') with =,
+            torque_phases with &&,
+            int8range(old_number, old_number, '[]') with &&)
+        """,
+    ),
   ]
 }

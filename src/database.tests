@@ -26,6 +26,25 @@ fn refusal_of(statement: sql.Statement) -> Text? {
   none
 }
 
+// Saves a log again, a microsecond later and under any VIN, as only an earlier release would have.
+// It's only for reading, so its row leaves out the times that would keep uploads away from it.
+pub fn save_again(log_id: Str, vin: Str) {
+  expect refusal_of("""
+    with added as (
+      insert into log (dealer_id, uploaded_at, vin, torque_phases)
+      select dealer_id, now(), {vin}, tstzmultirange() from log where id::text = {log_id}
+      returning id)
+    insert into shift (dealer_id, log_id, vin, engaged_at, from_gear, to_gear, slip_ms,
+      torque_phase_ms, verdict, ratio, tolerance_rpm,
+      max_slip_ms, min_torque_phase_ms, max_torque_phase_ms)
+    select dealer_id, added.id, {vin}, engaged_at + interval '1 microsecond', from_gear, to_gear,
+      slip_ms, torque_phase_ms, verdict, ratio, tolerance_rpm,
+      max_slip_ms, min_torque_phase_ms, max_torque_phase_ms
+    from shift, added where log_id::text = {log_id}
+    """)
+    is none
+}
+
 fn is_refused_by(rule: Str, statement: sql.Statement) -> Bool {
   refusal_of(statement) is some(refusal) and refusal.contains(rule)
 }
@@ -34,11 +53,13 @@ fn is_refused_by(rule: Str, statement: sql.Statement) -> Bool {
 fn add_log(slip_ms: Int, torque_phase_ms: Int, verdict: Verdict) -> sql.Statement {
   """
     with added as (
-      insert into log (dealer_id, uploaded_at) select id, now() from dealer returning *)
+      insert into log (dealer_id, uploaded_at, vin, torque_phases)
+      select id, now(), gen_random_uuid(), tstzmultirange(tstzrange(now(), now(), '[]'))
+      from dealer returning *)
     insert into shift (dealer_id, log_id, vin, engaged_at, from_gear, to_gear, slip_ms,
       torque_phase_ms, verdict, ratio, tolerance_rpm,
       max_slip_ms, min_torque_phase_ms, max_torque_phase_ms)
-    select dealer_id, id, id::text, now(), 1, 2, {slip_ms},
+    select dealer_id, id, vin, now(), 1, 2, {slip_ms},
       {torque_phase_ms}, {verdict.name}, 2.5, 50, 50, 80, 250
     from added
     """
@@ -73,6 +94,22 @@ test "the database refuses a negative duration" {
 test "a saved shift can't be changed, even to one that's consistent" {
   with_log(() => {
     expect is_refused_by("verdict_is_final", "update shift set slip_ms = 99, verdict = 'flare'")
+  })
+}
+
+test "the database refuses a log that overlaps another, or doesn't say when its shifts were" {
+  with_log(() => {
+    expect is_refused_by(
+      "logs_never_overlap",
+      """
+        insert into log (dealer_id, uploaded_at, vin, torque_phases)
+        select dealer_id, now(), vin, torque_phases from log
+        """,
+    )
+    expect is_refused_by(
+      "torque_phases",
+      "insert into log (dealer_id, uploaded_at, vin) select dealer_id, now(), vin from log",
+    )
   })
 }
 

@@ -4,6 +4,7 @@ import csv
 import json
 import server/scenarios { TestClient }
 import ./accounts { admin }
+import ./database { save_again }
 import ./dealers { technician }
 import ./gear_pairs { calibration }
 import ./measurement { Shift }
@@ -150,7 +151,6 @@ fn check_search(client: TestClient, search: Search, all: [Listed]) {
 fn with_shifts(scene: fn(TestClient, List<Listed>)) {
   logs: [(Str, Str)] = [
     (sedan, "2027-01-05T23:59:57Z"),
-    (sedan, "2027-01-05T23:59:57.000001Z"),
     ("00000000000000007", "2027-01-05T23:59:57Z"),
     ("1234567890123E456", "1999-12-31T23:59:59.250Z"),
   ]
@@ -164,7 +164,11 @@ fn with_shifts(scene: fn(TestClient, List<Listed>)) {
     (ann, bo) = (technician("ann"), technician("bo"))
     for i, (vin, started_at) in logs {
       log = log_of(List.filled_by(6, second => shift_number(second, i + second)), vin, started_at)
-      for client in [ann, bo] { expect client.post("/logs", log).status() == 201 }
+      for client in [ann, bo] {
+        uploaded = client.post("/logs", log)
+        expect uploaded.status() == 201
+        if vin == sedan { save_again(uploaded.text_at("id"), sedan) }
+      }
     }
 
     all = read_pages(ann, "")

@@ -8,12 +8,15 @@ pub type Vin = Text
   where it.size == 17 and it.bytes.all(byte => byte is 'A'..='Z' | '0'..='9'),
     "has to be 17 capital letters and digits"
 
+// No real VIN has these letters, which pass for 1 and 0. A shift that was saved earlier may.
+type RealVin = Vin where it.bytes.all(byte => byte is not 'I' | 'O' | 'Q'), "can't have I, O or Q"
+
 // This keeps each shift's date to four digits, however long its log is.
 type StartTime = Moment
   where 0 <= it.ms() < 32_503_680_000_000, "has to be in the years 1970 to 2999"
 
 // The shifts' times count from `started_at`.
-pub data Log { vin: Vin, started_at: StartTime, shifts: List<Shift> }
+pub data Log { vin: RealVin, started_at: StartTime, shifts: List<Shift> }
   where not shifts.is_empty(), "needs at least one shift",
     every i in 1..shifts.size { shifts[i - 1].released_ms < shifts[i].engaged_ms },
     "clutch times are out of order: a shift engaged before the previous one had released"

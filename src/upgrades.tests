@@ -12,18 +12,28 @@ import ./uploads { log_of, racing_downshift, sedan, upshift }
 
 with scenarios
 
-// That release measured a downshift against its old gear, and so called a smooth one a flare.
+// That release measured a downshift against its old gear, and so called a smooth one a flare. It
+// also took a VIN with an O, and shifts that overlap, one of which lasts for 30 days. The last
+// log's shifts were deleted by hand.
 const old_rows: [Sql] = [
   """
     insert into gear_pair values (1, 2, 2.5, 50, 50, 80, 250), (2, 1, 1.5, 50, 50, 80, 250);
     insert into dealer (name) values ('North');
-    insert into log (dealer_id, uploaded_at) select id, now() from dealer;
+    with sent as (
+      select gen_random_uuid() as log_id, dealer.id as dealer_id, shifts.* from dealer, (values
+        ('2FMDK3GC4BBA00001', '2027-01-05T09:30:01Z', 2, 1, 250, 150, 'flare', 1.5),
+        ('1HGCM82633AO04352', '2026-11-01T00:00:00Z', 1, 2, 0, 150, 'normal', 2.5),
+        ('1HGCM82633A004352', '2026-11-01T00:00:00Z', 1, 2, 0, 2592000000, 'tie_up', 2.5),
+        ('1HGCM82633A004352', '2026-11-01T00:00:00.001Z', 1, 2, 0, 150, 'normal', 2.5)
+      ) shifts (vin, engaged_at, from_gear, to_gear, slip_ms, torque_phase_ms, verdict, ratio)),
+    logs as (insert into log select log_id, dealer_id, now() from sent)
     insert into shift (dealer_id, log_id, vin, engaged_at, from_gear, to_gear, slip_ms,
       torque_phase_ms, verdict, ratio, tolerance_rpm,
       max_slip_ms, min_torque_phase_ms, max_torque_phase_ms)
-    select dealer_id, id, '2FMDK3GC4BBA00001', '2027-01-05T09:30:01Z', 2, 1, 250,
-      150, 'flare', 1.5, 50, 50, 80, 250
-    from log
+    select dealer_id, log_id, vin, engaged_at::timestamptz, from_gear, to_gear, slip_ms,
+      torque_phase_ms, verdict, ratio, 50, 50, 80, 250
+    from sent;
+    insert into log (dealer_id, uploaded_at) select id, now() from dealer
     """,
 ]
 
@@ -60,5 +70,27 @@ test "a downshift's saved verdict stays as it is, even once its pair has a new g
     expect saved.json_at("items.0.ratio") == "1.5000"
     expect admin().put("/gear-pairs/2/1", calibration(gear: "new_gear")).status() == 204
     expect ann.get("/shifts").body == saved.body
+  })
+}
+
+test "saved shifts that overlap, or whose VIN has an O, can still be found and withdrawn" {
+  with_old_rows(ann => {
+    for (vin, count) in [(sedan, 2), ("1HGCM82633AO04352", 1)] {
+      found = ann.get("/shifts?filter=vin%3D'{vin}'")
+      expect found.int_at("items.size") == count
+      for i in 0..count {
+        expect ann.delete("/logs/{found.text_at("items.{i}.log_id")}").status() == 204
+      }
+    }
+
+    expect ann.get("/shifts/counts").int_at("total") == 1
+  })
+}
+
+test "a log can't overlap the end of the longest saved shift, though a later one ended long before" {
+  with_old_rows(ann => {
+    expect ann.post("/logs", log_of([upshift(0)], sedan, "2026-12-01T00:00:00Z")).status() == 409
+    expect ann.post("/logs", log_of([upshift(0)], sedan, "2026-12-01T00:00:00.000001Z")).status()
+      == 201
   })
 }

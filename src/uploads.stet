@@ -63,6 +63,13 @@ fn upload(technician: Technician, edit tx: Tx, log: shift_log.Log) -> Created<Up
     }
   }
 
+  // It only saves shifts under this log's own row, which the database refuses if it overlaps.
+  claim before Tx.insert_all<Shifts, OneOwner, NewShift>(_, _, items, _) {
+    any add_log(_, _, added) returned id {
+      identical(added, log) and items.all(new => new.log_id == id)
+    }
+  }
+
   // It only succeeds if the database added every row, and then it replies with what it saved.
   claim if succeeds {
     any Tx.insert_all<Shifts, OneOwner, NewShift>(_, _, items, _) returned row_count {
@@ -93,23 +100,41 @@ fn upload(technician: Technician, edit tx: Tx, log: shift_log.Log) -> Created<Up
     }
   }
 
-  log_id = row.required(
-    tx.execute_one<Id<Logs>>(
-      "insert into {technician.writable_logs()} (uploaded_at) values (now()) returning id"
-    )
-  )
-
+  log_id = add_log(technician, edit tx, log)
   added = tx.insert_all(
     technician.writable_shifts(),
     shifts.map(shift => NewShift { log_id, shift }),
     on_conflict: "(dealer_id, vin, engaged_at) do nothing",
   )
 
-  if added != shifts.size {
-    fail error.conflict("A shift in this log already has a verdict.", code: "already_uploaded")
+  if added != shifts.size { fail already_uploaded() }
+  Created(Uploaded { id: log_id, verdicts: shifts.map(shift => shift.verdict) })
+}
+
+// Fails if one of the log's shifts overlaps one that the dealer has for the same vehicle.
+// That's left to a constraint, since reading the saved shifts in a serializable transaction would
+// make it conflict with other dealers' uploads.
+fn add_log(technician: Technician, edit tx: Tx, log: shift_log.Log) -> Id<Logs> {
+  engaged = log.shifts.map(shift => log.started_at + Duration.from_ms(shift.engaged_ms))
+  released = log.shifts.map(shift => log.started_at + Duration.from_ms(shift.released_ms))
+
+  // Overlapping logs that reached the constraint together would deadlock, again and again.
+  technician.lock_vehicle(edit tx, log.vin)
+  added = tx.execute_one<Id<Logs>>("""
+    insert into {technician.writable_logs()} (uploaded_at, vin, torque_phases)
+    values (now(), {log.vin}, (
+      select range_agg(tstzrange(sent.engaged, sent.released, '[]'))
+      from unnest({engaged}::timestamptz[], {released}::timestamptz[]) sent (engaged, released)))
+    returning id
+    """) catch error.Error { cause: :duplicate("logs_never_overlap"), .. } {
+    fail already_uploaded()
   }
 
-  Created(Uploaded { id: log_id, verdicts: shifts.map(shift => shift.verdict) })
+  row.required(added)
+}
+
+fn already_uploaded() -> error.Error {
+  error.conflict("A shift in this log already has a verdict.", code: "already_uploaded")
 }
 
 // A shift can't be uploaded twice, so this is how to correct a log that has the wrong VIN, or was

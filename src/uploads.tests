@@ -288,6 +288,17 @@ test "a log is refused if its clutch times share a moment with a saved shift's" 
   })
 }
 
+test "a log's shifts may come between the saved ones, or be another vehicle's" {
+  with_bounds(() => {
+    ann = technician("ann")
+    for seconds in [[2, 4, 6], [1, 3, 5]] {
+      expect ann.post("/logs", log_of(seconds.map(second => upshift(second)))).status() == 201
+    }
+
+    expect ann.post("/logs", log_of([upshift(2)], "2FMDK3GC4BBA00001")).status() == 201
+  })
+}
+
 test "a log is refused if its VIN has the letter O for a zero" {
   with_bounds(() => {
     refused = technician("ann").post("/logs", readme_log("09:30:00", "1HGCM82633AO04352"))

@@ -128,8 +128,10 @@ test "a shift is dated by the moment in UTC that its clutch engaged, however odd
       ("2999-12-31T23:59:59Z", 2_591_999, "3000-01-30T23:59:58.000Z"),
     ]
 
-    for (started_at, second, engaged_at) in cases {
-      expect ann.post("/logs", log_of([upshift(second)], sedan, started_at)).status() == 201
+    for i, (started_at, second, engaged_at) in cases {
+      expect ann.post("/logs", log_of([upshift(second)], "TEST{i.zero_pad(13)}", started_at))
+          .status()
+        == 201
       newest = ann.get("/shifts?limit=1")
       expect newest.text_at("items.0.engaged_at") == engaged_at
       expect newest.text_at("items.0.date") == engaged_at.first_bytes(10)

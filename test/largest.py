@@ -18,17 +18,21 @@ MAX_EXPORT_ROWS = 100_000
 PASSWORD = "a password for this test"
 
 
-def call(method, path, token=None, body=None, status=200):
+def request(method, path, token, body):
     headers = {"content-type": "application/json"}
     if token:
         headers["authorization"] = "Bearer " + token
     data = body if body is None or isinstance(body, bytes) else encode(body)
-    request = urllib.request.Request(os.environ["URL"] + path, data, headers, method=method)
-    start = time.monotonic()
+    sent = urllib.request.Request(os.environ["URL"] + path, data, headers, method=method)
     try:
-        reply = urllib.request.urlopen(request, timeout=60)
+        return urllib.request.urlopen(sent, timeout=60)
     except urllib.error.HTTPError as error:
-        reply = error
+        return error
+
+
+def call(method, path, token=None, body=None, status=200):
+    start = time.monotonic()
+    reply = request(method, path, token, body)
     text = reply.read().decode("utf-8-sig")
     print(f"{method} {path[:60]}: {reply.status} in {time.monotonic() - start:.2f} s")
     assert reply.status == status, text[:500]
@@ -56,11 +60,11 @@ def shift(engaged_ms, released_ms, times, input_rpm):
             "samples": samples}
 
 
-def log(vehicle, shifts):
-    """Returns a log's JSON, padded to the largest size that's allowed."""
+def log(vehicle, shifts, size=MAX_BODY):
+    """Returns a log's JSON, padded by default to the largest size that's allowed."""
     body = encode({"vin": f"TEST{vehicle:013}", "started_at": "2027-01-05T09:30:00Z", "shifts": shifts})
     assert len(body) <= MAX_BODY
-    return body.ljust(MAX_BODY)
+    return body.ljust(size)
 
 
 def listed(token, search):
@@ -93,6 +97,24 @@ def check_slow_searches(searcher, bystander):
         connection.close()
 
 
+def check_races(admin):
+    """Has colleagues send overlapping logs at once, which can deadlock inside a real database."""
+    dealer = call("POST", "/dealers", admin, {"name": "racers"}, 201)["id"]
+    names = [f"racer{n}" for n in range(12)]
+    for name in names:
+        call("POST", f"/dealers/{dealer}/technicians", admin, {"name": name, "password": PASSWORD}, 201)
+    tokens = [log_in(name) for name in names]
+
+    def send(vehicle, n):
+        body = log(vehicle, [shift(n, n + 100, [n, n + 100], 2)], size=0)
+        return request("POST", "/logs", tokens[n], body).status
+
+    with ThreadPoolExecutor(len(tokens)) as pool:
+        for vehicle in range(100):
+            statuses = sorted(pool.map(send, [vehicle] * len(tokens), range(len(tokens))))
+            assert statuses == [201] + [409] * (len(tokens) - 1), statuses
+
+
 def check():
     admin = log_in("admin")
     call("PUT", "/gear-pairs/1/2", admin, {
@@ -107,6 +129,10 @@ def check():
         replies = list(pool.map(lambda who: call("POST", "/logs", who, log(1, shifts), 201), [ann, bo]))
     assert all(reply["verdicts"] == ["normal"] * 60_000 for reply in replies)
     call("POST", "/logs", ann, log(2, shifts[:MAX_EXPORT_ROWS - 60_000]), 201)
+
+    # Only this log's first shift overlaps a saved one, and only at the moment of the last release.
+    later = [shift(at, at + 1, [at, at + 1], 2) for at in range(119_999, 119_999 + 2 * 58_000, 2)]
+    assert call("POST", "/logs", ann, log(1, later), 409)["code"] == "already_uploaded"
 
     rows = exported(ann)
     assert len({(row["vin"], row["engaged_at"]) for row in rows}) == len(rows) == MAX_EXPORT_ROWS
@@ -131,6 +157,7 @@ def check():
     call("DELETE", "/logs/" + replies[0]["id"], ann, status=204)
     assert call("GET", "/shifts/counts", ann)["total"] == MAX_EXPORT_ROWS + 1 - 60_000
     assert call("GET", "/shifts/counts", bo)["total"] == 60_000
+    check_races(admin)
 
 
 def wait_until_up():
