@@ -193,6 +193,21 @@ test "two samples are enough, but not the same one twice" {
   })
 }
 
+test "a log is refused if one of a shift's samples is over 300 ms after the one before" {
+  with_bounds(() => {
+    ann = technician("ann")
+    watched = log_of([recorded(1, 2, [(1000, 2500), (1300, 1500)])])
+    unwatched = watched.replace(`"at_ms":1000`, `"at_ms":0`).replace("1300", "900000")
+    for log in [unwatched, watched.replace("1300", "1301")] {
+      refused = ann.post("/logs", log)
+      expect refused.status() == 400 and refused.text_at("field") == "shifts[0]"
+    }
+
+    expect saved_shifts() == 0
+    expect ann.post("/logs", watched).json_at("verdicts") == `["normal"]`
+  })
+}
+
 test "the largest numbers that are allowed are saved exactly, and larger ones are refused" {
   month_ms = 2_592_000_000
   with_server(() => {
