@@ -36,6 +36,12 @@ pub data Shift {
 
 pub Shift is Json
 
+// No shift goes unwatched: at each moment that it covers, some sample is under 300 ms old.
+pub proof fn every_moment_is_watched(shift: Shift, now_ms: Int) {
+  require shift.samples[0].at_ms <= now_ms <= shift.samples[shift.samples.size - 1].at_ms
+  claim any sample in shift.samples { sample.at_ms <= now_ms < sample.at_ms + 300 }
+}
+
 pub fn SpeedLimit.is_outrun(self, sample: Sample) -> Bool {
   // The comparison is exact. A Ratio's units are ten-thousandths.
   claim result

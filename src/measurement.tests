@@ -77,3 +77,15 @@ test "a shift has to change gear, and have samples that are in order and cover i
   expect not is_readable(2, 10, 10, [10])
   expect not is_readable(2, 10, 10, [])
 }
+
+type Gap = Int where 298 <= it <= 301
+type Gaps = List<Gap> where 1 <= it.size <= 5
+
+test "a shift is read exactly if no gap is over 300 ms, before, during or after its clutch times" (
+  gaps: Gaps,
+  engagement: u16,
+) {
+  times = List.filled_by(gaps.size + 1, i => gaps[..i].sum())
+  engaged_ms = Int(engagement) % gaps.sum()
+  expect is_readable(2, engaged_ms, engaged_ms + 1, times) == gaps.all(gap => gap <= 300)
+}
