@@ -18,9 +18,6 @@
    samples last, within rule 8. So a shift is still a flare if its samples begin while the input shaft
    is slowing from the last upshift, or end while it speeds up for the next downshift, or cover a
    shift that isn't in the log. The alternative is a window that's stored for each gear pair.
-8. **How far apart may samples be?** Here there's no limit, so a shift with two samples that are 15
-   minutes apart, and none during it, is normal. The alternative is to refuse a gap that's longer
-   than `max_slip_ms`.
 11. **Should a withdrawn log leave a record?** Here any technician can erase verdicts that are
     already in a claim, and upload other samples for the same shifts. Only the server's log shows it.
 12. **Should staff be kept from verdicts?** No route shows them any. But they choose a new
@@ -51,8 +48,8 @@
 - Shifts that an earlier release saved may overlap each other, or have a VIN with I, O or Q. They stay,
   and can be found and withdrawn. A new log may overlap none of them.
 - A log lists its shifts in order, and each has to engage after the one before has released.
-- A log needs at least one shift. A shift needs two or more samples, each later than the one before,
-  which cover the time from its engagement to its release.
+- A log needs at least one shift. A shift needs two or more samples, each 1 to 300 ms after the one
+  before, which cover the time from its engagement to its release.
 - An upload's VIN is 17 capital letters and digits, without I, O or Q. Its check digit isn't tested.
 - Gears are 1 to 99, so neutral and reverse aren't diagnosed. Speeds are 0 to 100,000 rpm. A ratio is
   above 0 and up to 1,000, with four decimal places at most. A log starts in the years 1970 to 2999,

@@ -54,6 +54,8 @@ A log's times are whole milliseconds since `started_at`, and its speeds are whol
   gear's numbers for an upshift, and the new gear's for a downshift. Each sample holds until the next.
   Every sample that's sent with a shift is counted, so leave out those of the shifts around it. A log
   is refused if a shift would slip before the previous one has released, or after the next has engaged.
+- Slip between two samples isn't seen. So a log gets 400, which names the shift, if one of a shift's
+  samples is more than 300 ms after the one before it.
 
 The verdict is the first of these that applies:
 
@@ -112,7 +114,8 @@ and get 429 after 20 seconds. Signing out and changing a password never wait for
   samples last.
 - A shift's `engaged_at` is exactly `started_at` plus its `engaged_ms`, and no two of a log's shifts
   get the same one.
-- The log's clutch times are all in order. That follows from the checks below.
+- The log's clutch times are all in order, and at each moment from a shift's first sample to its last,
+  some sample is under 300 ms old. Both follow from the checks below.
 - An upload gives the database one row for each shift, which holds that diagnosis, by the ratio and
   bounds that it has just read for the shift's own gear pair. For a downshift, that ratio was stored
   as its new gear's. It only succeeds if the database says that it added them all,
@@ -123,7 +126,7 @@ and get 429 after 20 seconds. Signing out and changing a password never wait for
 
 The proofs stop at the calls of the database library. They don't see what a statement reads or
 writes, or that a refused upload is rolled back, and they don't say that a valid upload succeeds.
-Nor do they say that the definition of slip suits a real gearbox: see questions 7 and 8 in NOTES.md.
+Nor do they say that the definition of slip suits a real gearbox: see question 7 in NOTES.md.
 
 **Checked by the compiler,** for any route that's added later too:
 - Logs and shifts are only reached through a technician's three methods in src/access.stet, which
@@ -134,7 +137,7 @@ Nor do they say that the definition of slip suits a real gearbox: see questions 
   database deletes a withdrawn log's shifts.
 
 **Checked at run time:**
-- Each log's ranges, and the order of its clutch times and samples, as it's read.
+- Each log's ranges, the order of its clutch times and samples, and their gaps, as it's read.
 - The database refuses a verdict that doesn't follow from the durations and bounds in its row, any
   update of a saved shift, a negative duration, and a dealer's second verdict for the same VIN and
   microsecond. It doesn't count a log's shifts, so another program could add or delete one.

@@ -16,8 +16,10 @@ pub data SpeedLimit { ratio: Ratio, tolerance_rpm: Rpm }
 // The shafts' speeds, which are taken to hold until the next sample.
 pub data Sample { at_ms: Milliseconds, input_rpm: Rpm, output_rpm: Rpm }
 
+const max_gap_ms = 300
+
 // The new gear's clutch engages, and then the old gear's releases. The samples have to cover that
-// time, or a shift that nobody watched would pass as having no slip.
+// time with no long gap, or a shift that nobody watched would pass as having no slip.
 pub data Shift {
   from_gear: Gear,
   to_gear: Gear,
@@ -29,6 +31,8 @@ pub data Shift {
     engaged_ms <= released_ms, "clutch times are out of order: released before engaged",
     every i in 1..samples.size { samples[i - 1].at_ms < samples[i].at_ms },
     "each sample has to be later than the one before",
+    every i in 1..samples.size { samples[i].at_ms - samples[i - 1].at_ms <= max_gap_ms },
+    "has a sample more than 300 ms after the one before",
     samples.size >= 2
       and samples[0].at_ms <= engaged_ms
       and released_ms <= samples[samples.size - 1].at_ms,
@@ -40,6 +44,9 @@ pub Shift is Json
 pub proof fn every_moment_is_watched(shift: Shift, now_ms: Int) {
   require shift.samples[0].at_ms <= now_ms <= shift.samples[shift.samples.size - 1].at_ms
   claim any sample in shift.samples { sample.at_ms <= now_ms < sample.at_ms + 300 }
+
+  latest = shift.samples.find_last_where(sample => sample.at_ms <= now_ms) else return
+  prove now_ms < shift.samples[latest].at_ms + 300
 }
 
 pub fn SpeedLimit.is_outrun(self, sample: Sample) -> Bool {

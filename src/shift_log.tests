@@ -1,12 +1,9 @@
 import ./diagnosis { Milliseconds }
-import ./measurement { Ratio, Sample }
+import ./measurement { Ratio, sampled }
 
 // The input shaft runs at twice the output's speed throughout.
 fn upshift(from_gear: Gear, engaged_ms: Milliseconds, released_ms: Milliseconds) -> Shift {
-  samples = [engaged_ms, released_ms + 1].map(at_ms => {
-    Sample { at_ms, input_rpm: 2000, output_rpm: 1000 }
-  })
-
+  samples = sampled([(engaged_ms, 2000), (released_ms + 1, 2000)])
   Shift { from_gear, to_gear: from_gear + 1, engaged_ms, released_ms, samples }
 }
 
@@ -62,7 +59,7 @@ test "a gear pair with no bounds gets no verdict" {
 // 200 ms, and the one after it engages at 3,000 ms.
 fn diagnose_slipping(to_gear: Gear, start_ms: Milliseconds, end_ms: Milliseconds) -> List<Int> {
   speeds: [(Int, Int)] = [(0, 2000), (start_ms, 2001), (end_ms, 2000), (9000, 2000)]
-  samples = speeds.map(((at_ms, input_rpm)) => Sample { at_ms, input_rpm, output_rpm: 1000 })
+  samples = sampled(speeds)
   middle = Shift { ..upshift(2, 1500, 1600), to_gear, samples }
   log = read_log([upshift(1, 0, 200), middle, upshift(1, 3000, 3200)]) else panic("it's valid")
   log.diagnose(calibrations()).map(shift => shift.durations.slip_ms)

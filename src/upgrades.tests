@@ -89,6 +89,8 @@ test "saved shifts that overlap, or whose VIN has an O, can still be found and w
 
 test "a log can't overlap the end of the longest saved shift, though a later one ended long before" {
   with_old_rows(ann => {
+    expect ann.get("/shifts?sort=-torque_phase_ms").int_at("items.0.torque_phase_ms")
+      == 2_592_000_000
     expect ann.post("/logs", log_of([upshift(0)], sedan, "2026-12-01T00:00:00Z")).status() == 409
     expect ann.post("/logs", log_of([upshift(0)], sedan, "2026-12-01T00:00:00.000001Z")).status()
       == 201

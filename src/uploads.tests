@@ -5,7 +5,7 @@ import ./accounts { admin, signed_in }
 import ./dealers { hire, new_dealer, technician }
 import ./gear_pairs { calibration }
 import ./main { with_server }
-import ./measurement { Gear, Sample, Shift }
+import ./measurement { Gear, Sample, Shift, sampled }
 
 with scenarios
 
@@ -31,15 +31,11 @@ pub fn upshift(
   from_gear: Gear = 1,
 ) -> Shift {
   engaged_ms = second * 1000
-  samples: List<Sample> = [
-    Sample {
-      at_ms: engaged_ms,
-      input_rpm: if slip_ms > 0 { 2800 } else { 2500 },
-      output_rpm: 1000,
-    },
-    Sample { at_ms: engaged_ms + max(slip_ms, 1), input_rpm: 2500, output_rpm: 1000 },
-    Sample { at_ms: engaged_ms + 900, input_rpm: 1500, output_rpm: 1000 },
-  ]
+  samples = sampled([
+    (engaged_ms, if slip_ms > 0 { 2800 } else { 2500 }),
+    (engaged_ms + max(slip_ms, 1), 2500),
+    (engaged_ms + max(slip_ms + 1, 300), 1500),
+  ])
 
   Shift {
     from_gear,
@@ -104,7 +100,7 @@ test "each shift is measured and judged by what's stored for its own gear pair" 
     for i, (from_gear, to_gear, stored) in pairs {
       expect staff.put("/gear-pairs/{from_gear}/{to_gear}", stored).status() == 204
       engaged_ms = i * 1000
-      speeds: [(Int, Int)] = [(0, 2800), (40, 2700), (100, 2000), (200, 1500), (900, 1500)]
+      speeds: [(Int, Int)] = [(0, 2800), (40, 2700), (100, 2000), (200, 1500), (500, 1500)]
       samples = speeds.map(((after_ms, input_rpm)) => {
         Sample { at_ms: engaged_ms + after_ms, input_rpm, output_rpm: 1000 }
       })
@@ -169,7 +165,7 @@ test "a downshift that races past the new gear's speed after the release is a fl
 // the second shift would be a flare if the start of the recording were taken for its slip.
 test "a smooth shift isn't called a flare for the speeds of the gear before" {
   speeds: [(Int, Int)] = [(1000, 2500), (1400, 1500), (3000, 1500), (3400, 1000)]
-  samples = speeds.map(((at_ms, input_rpm)) => Sample { at_ms, input_rpm, output_rpm: 1000 })
+  samples = sampled(speeds)
   (first, second) = (Shift { ..upshift(1), samples }, Shift { ..upshift(3, from_gear: 2), samples })
   with_bounds(() => {
     expect admin().put("/gear-pairs/2/3", calibration("1.5")).status() == 204
@@ -179,7 +175,7 @@ test "a smooth shift isn't called a flare for the speeds of the gear before" {
     expect refused.contains("shifts[1]") and saved_shifts() == 0
 
     // The first shift's samples still run on into the second, where they add no slip.
-    trimmed = log_of([first, Shift { ..second, samples: copy samples[1..] }])
+    trimmed = log_of([first, Shift { ..second, samples: sampled(speeds[1..]) }])
     expect ann.post("/logs", trimmed).json_at("verdicts") == `["normal","normal"]`
   })
 }
@@ -187,7 +183,7 @@ test "a smooth shift isn't called a flare for the speeds of the gear before" {
 test "two samples are enough, but not the same one twice" {
   with_bounds(() => {
     (ann, log) = (technician("ann"), log_of([two_sample_upshift(1)]))
-    instant = log.replace("1150", "1000").replace("1900", "1000")
+    instant = log.replace("1150", "1000").replace("1300", "1000")
     expect ann.post("/logs", instant).contains("each sample has to be later than the one before")
     expect ann.post("/logs", log).json_at("verdicts") == `["normal"]`
   })
@@ -219,20 +215,28 @@ test "the largest numbers that are allowed are saved exactly, and larger ones ar
     largest = calibration("1000", 99_999, month_ms - 1, (month_ms, month_ms))
     expect staff.put("/gear-pairs/98/99", largest).status() == 204
     samples: List<Sample> = [
-      Sample { at_ms: 0, input_rpm: 100_000, output_rpm: 0 },
+      Sample { at_ms: month_ms - 300, input_rpm: 100_000, output_rpm: 0 },
       Sample { at_ms: month_ms, input_rpm: 0, output_rpm: 100_000 },
     ]
 
     log = log_of([
-      Shift { from_gear: 98, to_gear: 99, engaged_ms: 0, released_ms: month_ms, samples },
+      Shift {
+        from_gear: 98,
+        to_gear: 99,
+        engaged_ms: month_ms - 300,
+        released_ms: month_ms,
+        samples,
+      },
     ])
     for (field, most) in [(`"to_gear":`, 99), (`"input_rpm":`, 100_000), (`"at_ms":`, month_ms)] {
       expect ann.post("/logs", log.replace("{field}{most}", "{field}{most + 1}")).status() == 400
     }
 
-    expect ann.post("/logs", log).json_at("verdicts") == `["flare"]`
+    expect ann.post("/logs", log).json_at("verdicts") == `["harsh"]`
     listed = ann.get("/shifts")
-    for field in ["slip_ms", "torque_phase_ms", "min_torque_phase_ms", "max_torque_phase_ms"] {
+    expect listed.int_at("items.0.slip_ms") == 300
+    expect listed.int_at("items.0.max_slip_ms") == month_ms - 1
+    for field in ["min_torque_phase_ms", "max_torque_phase_ms"] {
       expect listed.int_at("items.0.{field}") == month_ms
     }
 

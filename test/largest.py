@@ -16,6 +16,8 @@ from concurrent.futures import ThreadPoolExecutor
 MAX_BODY = 10 << 20
 MAX_EXPORT_ROWS = 100_000
 PASSWORD = "a password for this test"
+FIRST_GEAR = {"ratio": 2.5, "tolerance_rpm": 0}
+BOUNDS = {"max_slip_ms": 50, "min_torque_phase_ms": 1, "max_torque_phase_ms": 250}
 
 
 def request(method, path, token, body):
@@ -117,10 +119,7 @@ def check_races(admin):
 
 def check():
     admin = log_in("admin")
-    call("PUT", "/gear-pairs/1/2", admin, {
-        "old_gear": {"ratio": 2.5, "tolerance_rpm": 0},
-        "bounds": {"max_slip_ms": 50, "min_torque_phase_ms": 1, "max_torque_phase_ms": 250},
-    }, 204)
+    call("PUT", "/gear-pairs/1/2", admin, {"old_gear": FIRST_GEAR, "bounds": BOUNDS}, 204)
     ann, bo = new_technician(admin, "ann"), new_technician(admin, "bo")
 
     # Two dealers at once upload logs that have about as many shifts as fit.
@@ -157,6 +156,15 @@ def check():
     call("DELETE", "/logs/" + replies[0]["id"], ann, status=204)
     assert call("GET", "/shifts/counts", ann)["total"] == MAX_EXPORT_ROWS + 1 - 60_000
     assert call("GET", "/shifts/counts", bo)["total"] == 60_000
+
+    # This downshift's samples are as far apart as they may be, so it's about as long as any can be.
+    longest_ms = 300 * 215_000
+    downshift = {**shift(0, longest_ms, range(0, longest_ms + 1, 300), 3), "from_gear": 2, "to_gear": 1}
+    call("PUT", "/gear-pairs/2/1", admin, {"new_gear": FIRST_GEAR, "bounds": BOUNDS}, 204)
+    assert call("POST", "/logs", bo, log(4, [downshift]), 201)["verdicts"] == ["flare"]
+    [row] = exported(bo, "filter=to_gear%3D1")
+    assert row["slip_ms"] == row["torque_phase_ms"] == str(longest_ms)
+
     check_races(admin)
 
 
