@@ -2,7 +2,7 @@
 
 An HTTP service that labels logged transmission shifts as flare, tie-up, harsh or normal. The maker's
 staff store each gear pair's bounds, and add dealers and their technicians. Technicians upload logs,
-and then list, count and export their own dealer's verdicts. NOTES.md has the open questions.
+and then list, count and export their own dealer's verdicts. NOTES.md lists the rules.
 
 ## Running it
 It needs Postgres 14 or later, and creates its own tables. `stet build` writes tmp/main to try, and
@@ -100,6 +100,16 @@ first reply, or 409 if its log has been withdrawn.
 Each copy of the server runs three of an account's requests at a time. The others wait their turn,
 and get 429 after 20 seconds. Signing out and changing a password never wait for one.
 
+## Limits
+- There's one set of ratios and bounds for the whole network, and so one model of transmission.
+- A shift can slip for as long as its samples last. So it's still a flare if they begin while the input
+  shaft is slowing from the last upshift, or end while it speeds up for the next downshift, or cover a
+  shift that isn't in the log.
+- A withdrawal leaves no record but the server's log. Any technician can erase verdicts that are
+  already in a claim, and upload other samples for the same shifts.
+- No route shows staff a verdict. But they choose a new technician's first password, so they could add
+  an account for themselves at any dealer.
+
 ## What's proved, and what isn't
 **Proved,** for every log that has been read and any bounds:
 - Diagnosing a log gives each shift exactly one verdict, from its own durations and the bounds that
@@ -126,7 +136,7 @@ and get 429 after 20 seconds. Signing out and changing a password never wait for
 
 The proofs stop at the calls of the database library. They don't see what a statement reads or
 writes, or that a refused upload is rolled back, and they don't say that a valid upload succeeds.
-Nor do they say that the definition of slip suits a real gearbox: see question 7 in NOTES.md.
+Nor do they say that the definition of slip suits a real gearbox: see the limits above.
 
 **Checked by the compiler,** for any route that's added later too:
 - Logs and shifts are only reached through a technician's three methods in src/access.stet, which
