@@ -44,7 +44,8 @@ As that technician, upload a shift that slips for 80 ms, which is a flare, and t
 
 If `GET /gear-pairs` shows a downshift with an `old_gear`, an earlier release stored it. Logs that
 have that shift get 422 until staff set it again. Stop such a release's servers before you start this
-one, since they would misjudge downshifts. They won't start again on its database.
+one, since they would misjudge downshifts. They won't start again on its database. The first
+start reads every saved shift, which took a minute and a half for 300,000 logs.
 
 ## How a shift is judged
 A log's times are whole milliseconds since `started_at`, and its speeds are whole rpm.
@@ -87,8 +88,8 @@ The verdict is the first of these that applies:
 The last three take a `filter` on any field that's listed, such as `from_gear = 1 and to_gear = 2`,
 and a `sort` such as `vin,-date`, where a minus sign means descending. For another page, pass a page's
 `next` as `after`, and for a shorter one pass a `limit`. Those two are only for the list, and any other
-parameter gets 400. So does a filter that compares `verdict` by `=`, `!=` or `in` with anything but a
-verdict's name, or `vin` with anything but 17 capital letters and digits.
+parameter gets 400. So does a filter that compares `verdict` by `=`, `!=` or `in` with a text that
+isn't a verdict's name, or `vin` with one that isn't 17 capital letters and digits.
 
 A log gets 409 `already_uploaded` if the time from one of its shifts' engagement to its release, both
 included, shares a moment with that of a shift that the dealer has for the same VIN. A copy that's
@@ -117,9 +118,9 @@ and get 429 after 20 seconds. Signing out and changing a password never wait for
 - No shift is blamed for slip from before the previous one in its log released, or after the next
   engaged. Diagnosing a log fails if one would be, or if a pair has no bounds or not the gear to
   measure it against, and never otherwise.
-- A downshift whose input shaft is never faster than its new gear allows, in any sample, isn't a flare.
 - That verdict is the first in the table that applies. It's normal exactly when both durations are
   within their bounds.
+- A downshift is never a flare if none of its samples is faster than its new gear allows.
 - Slip and the torque phase are as defined above. Neither is negative, or longer than the shift's
   samples last.
 - A shift's `engaged_at` is exactly `started_at` plus its `engaged_ms`, and no two of a log's shifts
@@ -128,8 +129,8 @@ and get 429 after 20 seconds. Signing out and changing a password never wait for
   some sample is under 300 ms old. Both follow from the checks below.
 - An upload gives the database one row for each shift, which holds that diagnosis, by the ratio and
   bounds that it has just read for the shift's own gear pair. For a downshift, that ratio was stored
-  as its new gear's. It only succeeds if the database says that it added them all,
-  and then its reply has those rows' verdicts, in order.
+  as its new gear's. It only succeeds if the database says that it added them all, and then its
+  reply has those rows' verdicts, in order.
 - An upload only saves shifts after the database has taken a row for their log, and under that row.
 - A caller is only let in as a technician after the library has looked up their own account among a
   dealer's technicians, and found it. That they then get that dealer's rows is only tested.

@@ -115,6 +115,10 @@ fn upload(technician: Technician, edit tx: Tx, log: shift_log.Log) -> Created<Up
 // That's left to a constraint, since reading the saved shifts in a serializable transaction would
 // make it conflict with other dealers' uploads.
 fn add_log(technician: Technician, edit tx: Tx, log: shift_log.Log) -> Id<Logs> {
+  claim if succeeds {
+    any Tx.execute_one<Id<Logs>>(_, _) returned some(id) { id == result }
+  }
+
   engaged = log.shifts.map(shift => log.started_at + Duration.from_ms(shift.engaged_ms))
   released = log.shifts.map(shift => log.started_at + Duration.from_ms(shift.released_ms))
 
