@@ -5,7 +5,7 @@ None.
 
 ## Rules that must always hold
 1. No dealer ever sees another dealer's vehicles, in a list, a count or an export. No reply to a
-   dealer depends on another dealer's logs, not even a refusal.
+   dealer depends on another dealer's logs or claims, not even a refusal.
 2. Each shift gets exactly one verdict. Where several apply, flare comes first, then tie-up, then
    harsh.
 3. A verdict depends only on the shift's measured durations and the bounds for its gear pair.
@@ -18,6 +18,11 @@ None.
 9. One account can't take all of the database's connections, and so shut other dealers out.
 10. A downshift whose input shaft never runs faster than the new gear allows is never a flare.
 11. No upload is saved whose shift overlaps one that its dealer already has for that vehicle.
+12. An open or approved warranty claim holds its shifts. No shift is held by two claims, and no held
+    shift is withdrawn, even when requests come at once.
+13. A claim's sheet never changes after it's filed, even when its logs are withdrawn. A closed claim
+    never changes at all, and no claim is deleted.
+14. Staff never see a shift that was never claimed.
 
 ## Other rules
 - A gear pair that's sent with the wrong one of `old_gear` and `new_gear`, both or neither gets 400.
@@ -41,10 +46,17 @@ None.
 - A log's samples aren't kept. To judge it by new bounds, withdraw it and upload it again.
 - A vehicle may visit several dealers. Each has the logs that its own technicians uploaded, and can't
   tell that another has seen the vehicle.
-- Any of a dealer's technicians may withdraw any of its logs.
+- Any of a dealer's technicians may withdraw any of its logs, unless a claim holds one of its shifts.
 - The 400 for a mistaken search names the unknown parameter, or lists the four verdicts. Comparisons
   such as `contains`, `like` and `<` take any text.
 - An export puts `'` before a VIN that a spreadsheet would take for a number.
 - An export that would have too many rows gets 422, and is never cut short.
 - A technician works for one dealer. Their logs stay with it when they're removed.
 - There's no password reset. Staff remove the technician and add them again.
+- A claim's `vin` may have I, O or Q, so that shifts which were saved with one can be claimed.
+- A claim's texts are kept as they're sent, and their limits count characters, including spaces. A
+  blank `filter` is no filter.
+- A claim keeps the names that its dealer and accounts had when it was filed or closed.
+- A rejection that lacks its reason gets 400, even if the claim is closed or doesn't exist.
+- A repeat of a filing's `idempotency-key` shows the claim as it was filed, even once it's closed.
+- On `GET /claims`, an empty `status` or `vin` is an impossible value, and gets 400.
