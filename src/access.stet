@@ -140,3 +140,31 @@ pub fn Technician.lock_vehicle(self, edit tx: Tx, vin: Str) {
 // main.stet lists the functions that may call these two.
 pub fn Technician.writable_logs(self) -> sql.Writable<Logs> { Logs.writable(@dealer) }
 pub fn Technician.writable_shifts(self) -> sql.Writable<Shifts> { Shifts.writable(@dealer) }
+
+// ## Warranty claims and their sheets
+
+pub type Claims {}
+
+Claims is tables.OfTenant {
+  Tenant = Dealer
+  name = "claim"
+  tenant_column = "dealer_id"
+}
+
+pub Claims is row_ids.Table {
+  Key = Uuid
+  fn column() -> row_ids.Column { Claims.whole().ids_in("id") }
+}
+
+pub type ClaimedShifts {}
+
+ClaimedShifts is tables.OfTenant {
+  Tenant = Dealer
+  name = "claimed_shift"
+  tenant_column = "dealer_id"
+  outlives = ["log_id"]
+}
+
+pub fn Technician.claimed_shifts(self) -> sql.Rows<ClaimedShifts> {
+  ClaimedShifts.readable(@dealer)
+}

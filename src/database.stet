@@ -134,5 +134,87 @@ pub Migrations is db.Schema {
             int8range(old_number, old_number, '[]') with &&)
         """,
     ),
+    // A warranty claim's sheet is a copy of its shifts, so it outlasts their logs. The database
+    // itself keeps each copy's `is_held` equal to its claim's. While that's true, `held_log_id`
+    // keeps the log from being deleted, and any other claim from holding the same shift. A log is
+    // of one vehicle, so a time tells its shifts apart.
+    db.step(
+      "create_claim",
+      """
+        create table claim (
+          id uuid primary key default gen_random_uuid(),
+          dealer_id uuid not null references dealer,
+          dealer text not null,
+          vin text not null,
+          repair_order text not null,
+          complaint text not null,
+          status text not null default 'open'
+            check (status in ('open', 'approved', 'rejected', 'cancelled')),
+          is_holding boolean not null generated always as (status in ('open', 'approved')) stored,
+          filed_by text not null,
+          filed_at timestamptz not null,
+          flare integer not null,
+          tie_up integer not null,
+          harsh integer not null,
+          total integer not null check (total > 0 and total = flare + tie_up + harsh),
+          closed_by text check ((closed_by is null) = (status = 'open')),
+          closed_at timestamptz check ((closed_at is null) = (status = 'open')),
+          reason text check ((reason is not null) = (status = 'rejected')),
+          unique (id, dealer_id, is_holding));
+        create index claim_by_time on claim (filed_at, id);
+        create index claim_by_dealer on claim (dealer_id, filed_at, id);
+        create index claim_by_vin on claim (vin, filed_at, id);
+        create table claimed_shift (
+          dealer_id uuid not null,
+          claim_id uuid not null,
+          is_held boolean not null default true,
+          held_log_id uuid generated always as (case when is_held then log_id end) stored,
+          log_id uuid not null,
+          vin text not null,
+          date date not null,
+          engaged_at timestamptz not null,
+          from_gear integer not null,
+          to_gear integer not null,
+          slip_ms bigint not null,
+          torque_phase_ms bigint not null,
+          verdict text not null check (verdict in ('flare', 'tie_up', 'harsh')),
+          ratio numeric(8, 4) not null,
+          tolerance_rpm integer not null,
+          max_slip_ms bigint not null,
+          min_torque_phase_ms bigint not null,
+          max_torque_phase_ms bigint not null,
+          primary key (claim_id, engaged_at),
+          constraint held_with_its_claim foreign key (claim_id, dealer_id, is_held)
+            references claim (id, dealer_id, is_holding) on update cascade,
+          constraint held_log_stays foreign key (dealer_id, held_log_id)
+            references log (dealer_id, id),
+          constraint held_once unique (dealer_id, held_log_id, engaged_at))
+        """,
+    ),
+    db_rules.on_update(
+      "claim_only_closes",
+      "claim",
+      """
+        old.status = 'open' and new.status <> 'open'
+          and (new.id, new.dealer_id, new.dealer, new.vin, new.repair_order, new.complaint,
+            new.filed_by, new.filed_at, new.flare, new.tie_up, new.harsh)
+          = (old.id, old.dealer_id, old.dealer, old.vin, old.repair_order, old.complaint,
+            old.filed_by, old.filed_at, old.flare, old.tie_up, old.harsh)
+        """,
+    ),
+    db_rules.on_delete("claim_is_kept", "claim", "false"),
+    db_rules.on_update(
+      "sheet_is_final",
+      "claimed_shift",
+      """
+        (new.claim_id, new.log_id, new.vin, new.date, new.engaged_at, new.from_gear, new.to_gear,
+          new.slip_ms, new.torque_phase_ms, new.verdict, new.ratio, new.tolerance_rpm,
+          new.max_slip_ms, new.min_torque_phase_ms, new.max_torque_phase_ms)
+        = (old.claim_id, old.log_id, old.vin, old.date, old.engaged_at, old.from_gear, old.to_gear,
+          old.slip_ms, old.torque_phase_ms, old.verdict, old.ratio, old.tolerance_rpm,
+          old.max_slip_ms, old.min_torque_phase_ms, old.max_torque_phase_ms)
+        """,
+    ),
+    db_rules.on_delete("sheet_is_kept", "claimed_shift", "false"),
   ]
 }

@@ -1,11 +1,11 @@
 // The database's own rules, tried with statements that no route sends.
 import sql
-import server/scenarios
+import server/scenarios { TestClient }
 import server/test_db
 import ./dealers { technician }
 import ./diagnosis { Bounds, Durations, Verdict }
 import ./main
-import ./uploads { log_of, upshift, with_bounds }
+import ./uploads { log_of, sedan, upshift, with_bounds }
 
 with scenarios
 
@@ -127,5 +127,75 @@ test "a database that already has verdicts takes the rules" {
   first_release = Migrations.steps[..8]
   test_db.run(main.main, first_release, inserts: rows, () => {
     expect is_refused_by("verdict_is_final", "update shift set slip_ms = 52")
+  })
+}
+
+// ## Warranty claims
+
+// Files a claim for all of the shifts that aren't normal, whether or not they're held.
+fn add_claim() -> sql.Statement {
+  """
+    with added as (
+      insert into claim (dealer_id, dealer, vin, repair_order, complaint, filed_by, filed_at,
+        flare, tie_up, harsh, total)
+      select id, name, {sedan}, 'RO-1', 'Slips', 'ann', now(), 1, 0, 0, 1 from dealer returning id)
+    insert into claimed_shift (dealer_id, claim_id, log_id, vin, date, engaged_at, from_gear,
+      to_gear, slip_ms, torque_phase_ms, verdict, ratio, tolerance_rpm,
+      max_slip_ms, min_torque_phase_ms, max_torque_phase_ms)
+    select dealer_id, added.id, log_id, vin, date, engaged_at, from_gear,
+      to_gear, slip_ms, torque_phase_ms, verdict, ratio, tolerance_rpm,
+      max_slip_ms, min_torque_phase_ms, max_torque_phase_ms
+    from shift, added where verdict <> 'normal'
+    """
+}
+
+fn close_claims(status: Str) -> sql.Statement {
+  reason: Text? = if status == "rejected" { "No road test" } else { none }
+  "update claim set status = {status}, closed_by = 'bo', closed_at = now(), reason = {reason}"
+}
+
+// Runs a scene in which an open claim holds a log's flare, and not its normal shift.
+fn with_claim(scene: fn(TestClient)) {
+  with_bounds(() => {
+    ann = technician("ann")
+    expect ann.post("/logs", log_of([upshift(1), upshift(2, slip_ms: 99)])).status() == 201
+    expect refusal_of(add_claim()) is none
+    scene(ann)
+  })
+}
+
+test "the database lets nobody claim or withdraw a shift while an open or approved claim has it" {
+  (status, is_held) =
+    each(("open", true), ("approved", true), ("rejected", false), ("cancelled", false))
+  with_claim(ann => {
+    if status != "open" { expect refusal_of(close_claims(status)) is none }
+    expect ann.get("/shifts").body.count("claim_id") == if is_held { 1 } else { 0 }
+    expect is_refused_by("held_with_its_claim", "update claimed_shift set is_held = not is_held")
+    if is_held {
+      expect is_refused_by("held_once", add_claim())
+      expect is_refused_by("held_log_stays", "delete from log")
+    } else {
+      expect refusal_of("delete from log") is none
+    }
+
+    expect test_db.rows("select verdict from claimed_shift").size == 1
+  })
+}
+
+test "the database lets a claim be closed once, and never changed in another way or deleted" {
+  with_claim(_ => {
+    expect is_refused_by("claim_only_closes", "update claim set status = 'open'")
+    expect is_refused_by(
+      "claim_only_closes",
+      "update claim set status = 'approved', closed_by = 'bo', closed_at = now(), complaint = 'x'",
+    )
+    expect is_refused_by("claim_check", "update claim set status = 'approved'")
+    expect is_refused_by("sheet_is_final", "update claimed_shift set slip_ms = 100")
+    expect is_refused_by("sheet_is_kept", "delete from claimed_shift")
+    expect is_refused_by("_is_kept", "with sheets as (delete from claimed_shift) delete from claim")
+
+    expect refusal_of(close_claims("rejected")) is none
+    expect is_refused_by("claim_only_closes", close_claims("approved"))
+    expect is_refused_by("claim_only_closes", "update claim set reason = 'Another'")
   })
 }

@@ -28,6 +28,7 @@ const staff_role = 1
 // through a Technician, and never by staff. Before you add one, see what it could give away.
 claim never uses sql.any_owned except [
   Technician.admit,
+  Technician.claimed_shifts,
   Technician.shifts,
   Technician.writable_logs,
   Technician.writable_shifts,

@@ -134,6 +134,7 @@ pub data Listed is Csv, Json {
   ratio: Ratio,
   tolerance_rpm: Int,
   log_id: Text,
+  claim_id: Text? = none,
 }
 
 fn expected_row(log: SentLog, shift: SentShift, stored: Stored) -> Listed {

@@ -44,11 +44,17 @@ data Entry is Csv, Json, Row {
   ratio: Ratio,
   tolerance_rpm: Int,
   log_id: Uuid,
+  claim_id: Uuid?,  // the warranty claim that holds it
 }
 
 fn shift_table(technician: Technician) -> db_query.Table {
+  entries: sql.Rows<Entry> = """
+    select shift.*, claimed_shift.claim_id from {technician.shifts()}
+    left join {technician.claimed_shifts()} on claimed_shift.dealer_id = shift.dealer_id
+      and claimed_shift.held_log_id = shift.log_id and claimed_shift.engaged_at = shift.engaged_at
+    """
   db_query.table(
-    technician.shifts(),
+    entries,
     fields: [
       column("vin", :text),
       column("date", :date),
@@ -64,6 +70,7 @@ fn shift_table(technician: Technician) -> db_query.Table {
       column("ratio", :decimal),
       column("tolerance_rpm", :int),
       column("log_id", :uuid),
+      column("claim_id", :uuid),
     ],
     rule: filters.everything(),  // These rows are already just the dealer's own.
     key: ["vin", "engaged_at"],

@@ -74,7 +74,8 @@ def listed(token, search):
     rows, after = [], ""
     while after is not None:
         page = call("GET", f"/shifts?{search}&after={after}", token)
-        rows += [{name: str(value) for name, value in item.items()} for item in page["items"]]
+        items = [{"claim_id": "", **item} for item in page["items"]]
+        rows += [{name: str(value) for name, value in item.items()} for item in items]
         after = page.get("next")
     return rows
 
