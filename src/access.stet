@@ -6,7 +6,7 @@ import server/auth
 import server/db { Tx }
 import server/http { SignedIn, Staff }
 import server/owned
-import server/row_ids
+import server/row_ids { Id }
 import server/tables
 import server/verbs
 import ./diagnosis { Bounds }
@@ -103,6 +103,8 @@ pub Technician is verbs.Caller<Text> {
   }
 }
 
+pub fn Technician.own_dealer(self) -> sql.Rows<Dealers> { Dealers.readable(@dealer) }
+
 // ## Logs and their shifts
 // The only way to these rows is through a Technician, and the library adds the condition on their
 // dealer to every statement. Staff have no way to them.
@@ -165,6 +167,18 @@ ClaimedShifts is tables.OfTenant {
   outlives = ["log_id"]
 }
 
-pub fn Technician.claimed_shifts(self) -> sql.Rows<ClaimedShifts> {
-  ClaimedShifts.readable(@dealer)
+// main.stet lists the functions that may call these three.
+pub fn Technician.writable_claims(self) -> sql.Writable<Claims> { Claims.writable(@dealer) }
+
+pub fn Technician.writable_claimed_shifts(self) -> sql.Writable<ClaimedShifts> {
+  ClaimedShifts.writable(@dealer)
+}
+
+// Has the claim hold those of the vehicle's shifts that engaged at these times, unless they're held
+// already, and returns how many it took.
+pub fn Technician.hold_shifts(self, edit tx: Tx, id: Id<Claims>, vin: Str, times: [Moment]) -> Int {
+  tx.execute_and_count("""
+    update {Shifts.writable(@dealer)} set claim_id = {id}
+    where vin = {vin} and engaged_at = any({times}::timestamptz[]) and claim_id is null
+    """)
 }

@@ -2,6 +2,7 @@ import server/access_test { Customer }
 import server/request_search { Seed }
 import server/scenarios
 import ./accounts { admin, signed_in }
+import ./claims { claim_of }
 import ./database { save_again }
 import ./dealers { hire, new_dealer }
 import ./gear_pairs { calibration }
@@ -27,6 +28,9 @@ fn set_up_dealer(name: Str) -> Customer {
   for path in ["/shifts", "/shifts/counts", "/shifts.csv"] {
     expect technician.get("{path}?filter=vin%3D'{vin}'&sort=date").status() == 200
   }
+
+  // This leaves the flare that has the real VIN to be claimed.
+  expect technician.post("/claims", claim_of("slip_ms = 99", vin, name, name)).status() == 201
 
   Customer {
     people: [technician],

@@ -134,10 +134,7 @@ pub Migrations is db.Schema {
             int8range(old_number, old_number, '[]') with &&)
         """,
     ),
-    // A warranty claim's sheet is a copy of its shifts, so it outlasts their logs. The database
-    // itself keeps each copy's `is_held` equal to its claim's. While that's true, `held_log_id`
-    // keeps the log from being deleted, and any other claim from holding the same shift. A log is
-    // of one vehicle, so a time tells its shifts apart.
+    // A warranty claim's sheet is a copy of its shifts, so that it outlasts their logs.
     db.step(
       "create_claim",
       """
@@ -150,7 +147,8 @@ pub Migrations is db.Schema {
           complaint text not null,
           status text not null default 'open'
             check (status in ('open', 'approved', 'rejected', 'cancelled')),
-          is_holding boolean not null generated always as (status in ('open', 'approved')) stored,
+          holding_id uuid
+            generated always as (case when status in ('open', 'approved') then id end) stored,
           filed_by text not null,
           filed_at timestamptz not null,
           flare integer not null,
@@ -160,15 +158,14 @@ pub Migrations is db.Schema {
           closed_by text check ((closed_by is null) = (status = 'open')),
           closed_at timestamptz check ((closed_at is null) = (status = 'open')),
           reason text check ((reason is not null) = (status = 'rejected')),
-          unique (id, dealer_id, is_holding));
+          unique (id, dealer_id),
+          unique (holding_id, dealer_id));
         create index claim_by_time on claim (filed_at, id);
         create index claim_by_dealer on claim (dealer_id, filed_at, id);
         create index claim_by_vin on claim (vin, filed_at, id);
         create table claimed_shift (
           dealer_id uuid not null,
           claim_id uuid not null,
-          is_held boolean not null default true,
-          held_log_id uuid generated always as (case when is_held then log_id end) stored,
           log_id uuid not null,
           vin text not null,
           date date not null,
@@ -184,11 +181,7 @@ pub Migrations is db.Schema {
           min_torque_phase_ms bigint not null,
           max_torque_phase_ms bigint not null,
           primary key (claim_id, engaged_at),
-          constraint held_with_its_claim foreign key (claim_id, dealer_id, is_held)
-            references claim (id, dealer_id, is_holding) on update cascade,
-          constraint held_log_stays foreign key (dealer_id, held_log_id)
-            references log (dealer_id, id),
-          constraint held_once unique (dealer_id, held_log_id, engaged_at))
+          foreign key (claim_id, dealer_id) references claim (id, dealer_id))
         """,
     ),
     db_rules.on_update(
@@ -203,18 +196,42 @@ pub Migrations is db.Schema {
         """,
     ),
     db_rules.on_delete("claim_is_kept", "claim", "false"),
-    db_rules.on_update(
-      "sheet_is_final",
-      "claimed_shift",
+    db_rules.on_update("sheet_is_final", "claimed_shift", "false"),
+    db_rules.on_delete("sheet_is_kept", "claimed_shift", "false"),
+    // A shift names the claim that holds it, so it can't have two, and a search needs no join. When
+    // a claim is rejected or cancelled its `holding_id` turns null, and the cascade frees its
+    // shifts.
+    db.step(
+      "add_shift_claim_id",
       """
-        (new.claim_id, new.log_id, new.vin, new.date, new.engaged_at, new.from_gear, new.to_gear,
-          new.slip_ms, new.torque_phase_ms, new.verdict, new.ratio, new.tolerance_rpm,
-          new.max_slip_ms, new.min_torque_phase_ms, new.max_torque_phase_ms)
-        = (old.claim_id, old.log_id, old.vin, old.date, old.engaged_at, old.from_gear, old.to_gear,
-          old.slip_ms, old.torque_phase_ms, old.verdict, old.ratio, old.tolerance_rpm,
-          old.max_slip_ms, old.min_torque_phase_ms, old.max_torque_phase_ms)
+        alter table shift add column claim_id uuid,
+          add constraint held_by_live_claim foreign key (claim_id, dealer_id)
+            references claim (holding_id, dealer_id) on update cascade not valid
         """,
     ),
-    db_rules.on_delete("sheet_is_kept", "claimed_shift", "false"),
+    db.step("validate_shift_claim_id", "alter table shift validate constraint held_by_live_claim"),
+    db.step(
+      "index_shift_by_claim",
+      """
+        create index concurrently if not exists shift_by_claim on shift (dealer_id, claim_id)
+        where claim_id is not null
+        """,
+    ),
+    // This takes over from `verdict_is_final`. A shift may be taken or freed, and nothing else.
+    db_rules.on_update(
+      "verdict_is_final_but_not_its_hold",
+      "shift",
+      """
+        (old.claim_id is null) <> (new.claim_id is null)
+          and (new.dealer_id, new.log_id, new.vin, new.engaged_at, new.from_gear, new.to_gear,
+            new.slip_ms, new.torque_phase_ms, new.verdict, new.ratio, new.tolerance_rpm,
+            new.max_slip_ms, new.min_torque_phase_ms, new.max_torque_phase_ms)
+          = (old.dealer_id, old.log_id, old.vin, old.engaged_at, old.from_gear, old.to_gear,
+            old.slip_ms, old.torque_phase_ms, old.verdict, old.ratio, old.tolerance_rpm,
+            old.max_slip_ms, old.min_torque_phase_ms, old.max_torque_phase_ms)
+        """,
+    ),
+    db_rules.drop("verdict_is_final"),
+    db_rules.on_delete("held_shift_stays", "shift", "old.claim_id is null"),
   ]
 }

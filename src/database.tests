@@ -138,7 +138,8 @@ fn add_claim() -> sql.Statement {
     with added as (
       insert into claim (dealer_id, dealer, vin, repair_order, complaint, filed_by, filed_at,
         flare, tie_up, harsh, total)
-      select id, name, {sedan}, 'RO-1', 'Slips', 'ann', now(), 1, 0, 0, 1 from dealer returning id)
+      select id, name, {sedan}, 'RO-1', 'Slips', 'ann', now(), 1, 0, 0, 1 from dealer returning id),
+    held as (update shift set claim_id = (select id from added) where verdict <> 'normal')
     insert into claimed_shift (dealer_id, claim_id, log_id, vin, date, engaged_at, from_gear,
       to_gear, slip_ms, torque_phase_ms, verdict, ratio, tolerance_rpm,
       max_slip_ms, min_torque_phase_ms, max_torque_phase_ms)
@@ -170,11 +171,14 @@ test "the database lets nobody claim or withdraw a shift while an open or approv
   with_claim(ann => {
     if status != "open" { expect refusal_of(close_claims(status)) is none }
     expect ann.get("/shifts").body.count("claim_id") == if is_held { 1 } else { 0 }
-    expect is_refused_by("held_with_its_claim", "update claimed_shift set is_held = not is_held")
     if is_held {
-      expect is_refused_by("held_once", add_claim())
-      expect is_refused_by("held_log_stays", "delete from log")
+      expect is_refused_by("verdict_is_final_but_not_its_hold", add_claim())
+      expect is_refused_by("held_shift_stays", "delete from log")
     } else {
+      expect is_refused_by(
+        "held_by_live_claim",
+        "update shift set claim_id = (select id from claim)",
+      )
       expect refusal_of("delete from log") is none
     }
 
@@ -192,10 +196,19 @@ test "the database lets a claim be closed once, and never changed in another way
     expect is_refused_by("claim_check", "update claim set status = 'approved'")
     expect is_refused_by("sheet_is_final", "update claimed_shift set slip_ms = 100")
     expect is_refused_by("sheet_is_kept", "delete from claimed_shift")
-    expect is_refused_by("_is_kept", "with sheets as (delete from claimed_shift) delete from claim")
 
     expect refusal_of(close_claims("rejected")) is none
     expect is_refused_by("claim_only_closes", close_claims("approved"))
     expect is_refused_by("claim_only_closes", "update claim set reason = 'Another'")
+    expect is_refused_by("_is_kept", "with sheets as (delete from claimed_shift) delete from claim")
+  })
+}
+
+test "a shift can't be changed along with its hold" {
+  with_claim(_ => {
+    expect is_refused_by(
+      "verdict_is_final_but_not_its_hold",
+      "update shift set claim_id = null, slip_ms = 100 where verdict = 'flare'",
+    )
   })
 }

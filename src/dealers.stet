@@ -7,6 +7,7 @@ import server/http { Created, Staff }
 import server/members
 import server/members_sql
 import server/owned
+import server/row
 import server/row_ids { Id }
 import server/verbs { Verbs }
 import ./access { Dealers }
@@ -89,4 +90,10 @@ fn remove_technician(staff: Staff<Text>, edit tx: Tx, dealer_id: Id<Dealers>, id
     where member_id = {id} and dealer_id = {dealer_id}
     """)
   members.remove_account(edit tx, id, members.as_staff(staff), database.accounts)
+}
+
+// Returns the name of the account that's making this change.
+pub fn callers_name(edit tx: Tx) -> Text {
+  id = tx.actor().id
+  row.required(tx.one<Text>("select name from {members_sql.member_names()} where id = {id}"))
 }

@@ -14,6 +14,7 @@ import server/session
 import server/session_sql
 import ./access { Technician }
 import ./accounts
+import ./claims
 import ./database
 import ./dealers
 import ./gear_pairs
@@ -28,10 +29,14 @@ const staff_role = 1
 // through a Technician, and never by staff. Before you add one, see what it could give away.
 claim never uses sql.any_owned except [
   Technician.admit,
-  Technician.claimed_shifts,
+  Technician.hold_shifts,
+  Technician.own_dealer,
   Technician.shifts,
+  Technician.writable_claimed_shifts,
+  Technician.writable_claims,
   Technician.writable_logs,
   Technician.writable_shifts,
+  access.Claims.column,
   access.Dealers.column,
   access.Logs.column,
   access.dealers_for_staff,
@@ -44,12 +49,18 @@ claim never uses sql.any_owned except [
 claim never uses Technician.writable_shifts except [uploads.upload]
 claim never uses Technician.writable_logs except [uploads.upload, uploads.withdraw]
 
+// Only filing a warranty claim holds a shift, or writes to a sheet.
+claim never uses Technician.hold_shifts except [claims.file]
+claim never uses Technician.writable_claimed_shifts except [claims.file]
+claim never uses Technician.writable_claims except [claims.file]
+
 fn add_routes(edit router: http.Router<Text>) {
   accounts.add_routes(edit router)
   gear_pairs.add_routes(edit router)
   dealers.add_routes(edit router)
   uploads.add_routes(edit router)
   verdicts.add_routes(edit router)
+  claims.add_routes(edit router)
   router.health("/healthz", () => true)
 }
 

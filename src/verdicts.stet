@@ -29,7 +29,7 @@ pub fn add_routes(edit router: http.Router<Text>) {
 }
 
 // A shift's verdict, with the measurements and the bounds that led to it.
-data Entry is Csv, Json, Row {
+pub data Entry is Csv, Json, Row {
   vin: Text,
   date: Date,
   engaged_at: Moment,
@@ -48,13 +48,8 @@ data Entry is Csv, Json, Row {
 }
 
 fn shift_table(technician: Technician) -> db_query.Table {
-  entries: sql.Rows<Entry> = """
-    select shift.*, claimed_shift.claim_id from {technician.shifts()}
-    left join {technician.claimed_shifts()} on claimed_shift.dealer_id = shift.dealer_id
-      and claimed_shift.held_log_id = shift.log_id and claimed_shift.engaged_at = shift.engaged_at
-    """
   db_query.table(
-    entries,
+    technician.shifts(),
     fields: [
       column("vin", :text),
       column("date", :date),
@@ -94,10 +89,20 @@ fn Search.query(
     }
   }
 
-  filter = if @filter.is_blank() { filters.everything() } else { filters.parse(@filter) }
-  check_lookups(filter)
+  filter = read_filter(@filter)
   sort = filters.parse_sort(if @sort.is_blank() { "-engaged_at" } else { @sort })
   db_query.build("shifts", filter, sort, _ => shift_table(technician))
+}
+
+// Returns the shifts that a search with this filter would list, in no order.
+pub fn filtered(technician: Technician, filter: Str) -> sql.Rows<Entry> {
+  db_query.build("shifts", read_filter(filter), [], _ => shift_table(technician)).rows<Entry>()
+}
+
+fn read_filter(text: Str) -> Filter {
+  filter = if text.is_blank() { filters.everything() } else { filters.parse(text) }
+  check_lookups(filter)
+  filter
 }
 
 // Fails if any part of the filter tests a field for equality with a text that it can't have.

@@ -1,0 +1,114 @@
+// Technicians file warranty claims, each of which holds some of their dealer's shifts.
+import error
+import json { Json }
+import sql { Row }
+import server/db { Tx }
+import server/http { Created }
+import server/row
+import server/row_ids { Id }
+import server/verbs { Verbs }
+import ./access { Claims, Technician }
+import ./dealers
+import ./shift_log { Vin }
+import ./verdicts { Entry }
+
+pub fn add_routes(edit router: http.Router<Text>) {
+  // Its filter can be as slow as a search's.
+  router.with(http.Options { time_limit: 30s }, group => group.change("POST /claims", file))
+}
+
+type Status = open | approved | rejected | cancelled
+data Counts { flare: Int, tie_up: Int, harsh: Int, total: Int }
+
+// The names are copies, so that they outlast their accounts.
+data Claim is Json, Row {
+  id: Id<Claims>,
+  dealer: Text,
+  vin: Text,
+  repair_order: Text,
+  complaint: Text,
+  status: Status,
+  filed_by: Text,
+  filed_at: Moment,
+  counts: Counts,
+  closed_by: Text?,
+  closed_at: Moment?,
+  reason: Text?,
+}
+
+// Postgres takes large claims that are written at once to conflict, even if they're different
+// dealers'. In turns, the losers find that out before they've done the work. Otherwise their tries
+// are too slow for the library to queue, and some dealers get 503. No rule depends on this lock.
+fn wait_to_write(edit tx: Tx) {
+  _ = tx.one<Text>("select pg_advisory_xact_lock(hashtextextended('claims', 0))::text")
+}
+
+// ## Filing
+
+type Filled = Text where not it.is_blank(), "can't be blank"
+type RepairOrder = Filled where it.char_count() <= 40, "can have 40 characters at most"
+type Statement = Filled where it.char_count() <= 2000, "can have 2,000 characters at most"
+
+data NewClaim is Json { vin: Vin, repair_order: RepairOrder, complaint: Statement, filter: Text? }
+
+const max_shifts = 10_000
+
+fn file(technician: Technician, edit tx: Tx, new: NewClaim) -> Created<Claim> {
+  shifts = tx.all<Entry>("""
+    select * from {verdicts.filtered(technician, new.filter else "")}
+    where vin = {new.vin} and verdict <> 'normal' and claim_id is null
+    order by engaged_at limit {max_shifts + 1}
+    """)
+  if shifts.is_empty() {
+    fail error.new(
+      422,
+      "None of this vehicle's shifts matches the filter, isn't normal and isn't held.",
+      code: "nothing_to_claim",
+    )
+  }
+
+  if shifts.size > max_shifts {
+    fail error.new(
+      422,
+      "A claim can have {max_shifts} shifts at most. Narrow the filter.",
+      code: "too_many_rows",
+    )
+  }
+
+  wait_to_write(edit tx)  // This comes after the filter, which may be slow.
+  filed = add_claim(technician, edit tx, new, count(shifts))
+
+  // If another transaction has just claimed or withdrawn one of these, this one is run again.
+  held = technician.hold_shifts(edit tx, filed.id, new.vin, shifts.map(shift => shift.engaged_at))
+  copied = tx.insert_all(
+    technician.writable_claimed_shifts(),
+    shifts.map(shift => Entry { ..shift, claim_id: filed.id.value }),
+  )
+
+  if held != shifts.size or copied != shifts.size {
+    panic("the shifts that a serializable transaction has read stay as they are")
+  }
+
+  Created(filed)
+}
+
+fn count(shifts: [Entry]) -> Counts {
+  Counts {
+    flare: shifts.count(shift => shift.verdict == :flare),
+    tie_up: shifts.count(shift => shift.verdict == :tie_up),
+    harsh: shifts.count(shift => shift.verdict == :harsh),
+    total: shifts.size,
+  }
+}
+
+fn add_claim(technician: Technician, edit tx: Tx, new: NewClaim, counts: Counts) -> Claim {
+  filed_by = dealers.callers_name(edit tx)
+  row.required(tx.execute_one<Claim>("""
+    insert into {technician.writable_claims()}
+      (dealer, vin, repair_order, complaint, filed_by, filed_at, flare, tie_up, harsh, total)
+    values ((select name from {technician.own_dealer()}), {new.vin}, {new.repair_order},
+      {new.complaint}, {filed_by}, now(),
+      {counts.flare}, {counts.tie_up}, {counts.harsh}, {counts.total})
+    returning *
+    """))
+}

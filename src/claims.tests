@@ -1,0 +1,162 @@
+// The scenes here start from the same two dealers and their logs.
+import time
+import server/scenarios { Reply, TestClient, anonymous }
+import server/test_db
+import ./accounts { admin, signed_in }
+import ./dealers { hire, new_dealer }
+import ./uploads { log_of, sedan, upshift, with_bounds }
+
+with scenarios
+
+const van: Str = "2FMDK3GC4BBA00001"
+
+// Ann and Amy work for North Motors, and Sam for South Motors. The logs are North's.
+data Network {
+  ann: TestClient,
+  amy: TestClient,
+  sam: TestClient,
+  staff: TestClient,
+  anns_account: Text,
+  log_a: Text,  // the sedan's on the 5th, with a flare, a normal shift, a tie-up and a harsh shift
+  log_b: Text,  // the sedan's on the 6th, with a flare
+}
+
+// North also has a normal shift of the sedan on the 7th, and a flare of the van on the 5th. South
+// has its own upload of the first log.
+fn with_network(scene: fn(Network)) {
+  with_bounds(() => {
+    north = new_dealer("North Motors")
+    anns_id = hire(north, "ann").text_at("id")
+    _ = (hire(north, "amy"), hire(new_dealer("South Motors"), "sam"))
+    (ann, amy, sam) = (signed_in("ann"), signed_in("amy"), signed_in("sam"))
+    a = log_of([upshift(1, 80), upshift(2), upshift(3, 0, 300), upshift(4, 0, 20)])
+    b = log_of([upshift(1, 80)], sedan, "2027-01-06T09:30:00Z")
+    c = log_of([upshift(1)], sedan, "2027-01-07T09:30:00Z")
+    logs = [a, b, c, log_of([upshift(1, 80)], van)].map(
+      log => "/logs/{ann.post("/logs", log).text_at("id")}"
+    )
+    expect sam.post("/logs", a).status() == 201
+    scene(Network {
+      ann,
+      amy,
+      sam,
+      staff: admin(),
+      anns_account: "{north}/{anns_id}",
+      log_a: logs[0],
+      log_b: logs[1],
+    })
+  })
+}
+
+pub fn claim_of(
+  filter: Str? = "date = 2027-01-05",
+  vin: Str = sedan,
+  repair_order: Str = "RO-1",
+  complaint: Str = "Slips from first to second",
+) -> Text {
+  body = json.object().put("vin", vin).put("repair_order", repair_order).put("complaint", complaint)
+  if filter is some(text) { body.put("filter", text).finish() } else { body.finish() }
+}
+
+fn outcome(reply: Reply) -> (Int, Text) { (reply.status(), reply.text_at("code")) }
+
+fn total(client: TestClient, filter: Str) -> Int {
+  client.get("/shifts/counts?filter={filter.percent_encode()}").int_at("total")
+}
+
+fn is_just_now(text: Str) -> Bool { time.parse(text) is some(at) and 0s <= Clock.now() - at < 1s }
+
+// ## Filing
+
+test "a claim takes the vehicle's matching shifts that aren't normal, and holds them" {
+  with_network(network => {
+    ann = network.ann
+    filed = ann.post("/claims", claim_of())
+    id = filed.text_at("id")
+    expect filed.status() == 201
+    expect filed.body
+      == json.object()
+        .put("id", id)
+        .put("dealer", "North Motors")
+        .put("vin", sedan)
+        .put("repair_order", "RO-1")
+        .put("complaint", "Slips from first to second")
+        .put("status", "open")
+        .put("filed_by", "ann")
+        .put("filed_at", filed.text_at("filed_at"))
+        .object(
+          "counts",
+          json.object().put("flare", 1).put("tie_up", 1).put("harsh", 1).put("total", 3),
+        )
+        .finish()
+    expect is_just_now(filed.text_at("filed_at"))
+    expect ["claim_id = '{id}'", "claim_id = null", ""].map(filter => total(ann, filter))
+      == [3, 4, 7]
+    expect outcome(ann.post("/claims", claim_of())) == (422, "nothing_to_claim")
+
+    rest = ann.post("/claims", claim_of(none))
+    expect rest.status() == 201
+    expect rest.json_at("counts") == `{"flare":1,"tie_up":0,"harsh":0,"total":1}`
+    expect total(ann, "claim_id = '{rest.text_at("id")}' and date = 2027-01-06") == 1
+  })
+}
+
+test "a claim that's mistaken or has nothing to take is refused, and saves nothing" {
+  mistakes = [
+    claim_of("verdict = 'tie-up'"),
+    claim_of("vin = 'short'"),
+    claim_of("color = 1"),
+    claim_of("date ="),
+    claim_of(vin: sedan.lower_ascii()),
+    claim_of(repair_order: ""),
+    claim_of(repair_order: "\t\u{a0}"),
+    claim_of(repair_order: "R".repeat(41)),
+    claim_of(complaint: "   "),
+    claim_of(complaint: "s".repeat(2001)),
+    claim_of(complaint: "Slips\u{0}"),
+    claim_of().replace("filter", "fitler"),
+    json.object().put("vin", sedan).put("repair_order", "RO-1").finish(),
+  ]
+
+  with_network(network => {
+    for body in mistakes { expect network.ann.post("/claims", body).status() == 400 }
+    for body in [claim_of("verdict = 'normal'"), claim_of(vin: "0".repeat(17))] {
+      expect outcome(network.ann.post("/claims", body)) == (422, "nothing_to_claim")
+    }
+
+    expect network.staff.post("/claims", claim_of()).status() == 403
+    expect anonymous().post("/claims", claim_of()).status() == 401
+    expect test_db.rows("select id from claim").is_empty()
+  })
+}
+
+test "a claim's limits count characters, and a blank filter is no filter" {
+  (repair_order, complaint) = ("é".repeat(40), "🚗".repeat(2000))
+  with_network(network => {
+    filed = network.ann.post("/claims", claim_of("  ", sedan, repair_order, complaint))
+    expect filed.text_at("repair_order") == repair_order and filed.text_at("complaint") == complaint
+    expect filed.int_at("counts.total") == 4
+  })
+}
+
+test "no filter brings another vehicle's shifts into a claim" {
+  with_network(network => {
+    filed = network.ann.post("/claims", claim_of("vin = '{van}' or from_gear = 1"))
+    expect filed.json_at("counts") == `{"flare":2,"tie_up":1,"harsh":1,"total":4}`
+    expect total(network.ann, "claim_id != null and vin = '{sedan}'") == 4
+  })
+}
+
+test "a filing is saved whole or not at all, whatever fails, and a retry gets its claim" {
+  set_time_limit(120s)
+  with_network(network => {
+    ann = network.ann.with_header("idempotency-key", "k")
+    _ = simulate(() => ann.post("/claims", claim_of()))
+    claim_count = test_db.rows("select id from claim").size
+    expect (claim_count, test_db.rows("select vin from claimed_shift").size) is (0, 0) | (1, 3)
+
+    filed = ann.post("/claims", claim_of())
+    expect filed.status() == 201 and ann.post("/claims", claim_of()).body == filed.body
+    expect total(ann, "claim_id = '{filed.text_at("id")}'") == 3
+  })
+}
