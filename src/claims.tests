@@ -1,4 +1,5 @@
 // The scenes here start from the same two dealers and their logs.
+import tasks
 import time
 import server/scenarios { Reply, TestClient, anonymous }
 import server/test_db
@@ -158,5 +159,56 @@ test "a filing is saved whole or not at all, whatever fails, and a retry gets it
     filed = ann.post("/claims", claim_of())
     expect filed.status() == 201 and ann.post("/claims", claim_of()).body == filed.body
     expect total(ann, "claim_id = '{filed.text_at("id")}'") == 3
+  })
+}
+
+// ## Held shifts
+
+test "a log that has a held shift can't be withdrawn, and the refusal names the claim" {
+  with_network(network => {
+    (ann, sam) = (network.ann, network.sam)
+    id = ann.post("/claims", claim_of()).text_at("id")
+    refused = ann.delete(network.log_a)
+    expect outcome(refused) == (409, "claimed") and refused.text_at("error").contains(id)
+    expect total(ann, "date = 2027-01-05 and vin = '{sedan}'") == 4
+    expect ann.delete(network.log_b).status() == 204
+
+    // None of that shows to another dealer, even with the same shifts.
+    expect sam.delete(network.log_a).status() == 404
+    expect sam.delete("/logs/{sam.get("/shifts").text_at("items.0.log_id")}").status() == 204
+  })
+}
+
+test "of two colleagues who file the same claim at once, one gets all of its shifts" {
+  with_network(network => {
+    senders = [network.ann, network.amy, network.sam]
+    replies =
+      simulate(only: [], () => tasks.map_index(3, i => senders[i].post("/claims", claim_of())))
+
+    // Sam works for another dealer, so theirs make no difference to his.
+    expect replies.map(reply => reply.status()) is [201, 422, 201] | [422, 201, 201]
+    for i, reply in replies {
+      if reply.status() == 422 { continue }
+      expect reply.int_at("counts.total") == 3
+      expect total(senders[i], "claim_id = '{reply.text_at("id")}'") == 3
+    }
+  })
+}
+
+test "a log that's claimed and withdrawn at once is either held or gone" {
+  with_network(network => {
+    (filed, withdrawn) = simulate(
+      only: [],
+      () => tasks.all(
+        () => network.ann.post("/claims", claim_of("date = 2027-01-06")),
+        () => network.amy.delete(network.log_b),
+      ),
+    )
+
+    left = total(network.ann, "date = 2027-01-06")
+    expect (filed.status(), withdrawn.status(), left) is (201, 409, 1) | (422, 204, 0)
+    if left == 1 {
+      expect withdrawn.text_at("error").contains(filed.text_at("id"))
+    }
   })
 }

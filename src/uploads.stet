@@ -2,6 +2,7 @@
 import error
 import json { Json }
 import sql { OneOwner, Row }
+import uuid { Uuid }
 import server/db { Db, Tx }
 import server/http { Created }
 import server/row
@@ -143,6 +144,16 @@ fn already_uploaded() -> error.Error {
 
 // A shift can't be uploaded twice, so this is how to correct a log that has the wrong VIN, or was
 // judged by the wrong bounds. Its shifts go with it. Another dealer's log gets 404.
-fn withdraw(technician: Technician, edit tx: Tx, id: Id<Logs>) {
+fn withdraw(technician: Technician, edit tx: Tx, id: Id<Logs>) -> http.Response {
+  holder = tx.one<Uuid>("""
+    select claim_id from {technician.shifts()} where log_id = {id} and claim_id is not null limit 1
+    """)
+  if holder is some(claim_id) {
+    // An Error's message can't have an id in it, so this is written as one would be.
+    message = "Claim {claim_id} holds a shift in this log."
+    return http.json(409, json.object().put("error", message).put("code", "claimed").finish())
+  }
+
   tx.must_change("delete from {technician.writable_logs()} where id = {id}")
+  http.empty(204)
 }

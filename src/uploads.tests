@@ -434,3 +434,15 @@ test "only its own dealer can withdraw a log, and may then upload it again" {
     expect ann.post("/logs", log).status() == 201 and saved_shifts() == 3
   })
 }
+
+test "a withdrawal that's repeated under its key gets the first reply" {
+  with_bounds(() => {
+    ann = technician("ann")
+    path = "/logs/{ann.post("/logs", log_of([upshift(1)])).text_at("id")}"
+    for _ in 0..2 {
+      expect ann.with_header("idempotency-key", "k").delete(path).status() == 204
+    }
+
+    expect ann.delete(path).status() == 404
+  })
+}
