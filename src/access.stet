@@ -4,7 +4,7 @@ import sql { Row }
 import uuid { Uuid }
 import server/auth
 import server/db { Tx }
-import server/http { SignedIn, Staff }
+import server/http { MaybeStaff, SignedIn, Staff }
 import server/owned
 import server/row_ids { Id }
 import server/tables
@@ -144,6 +144,7 @@ pub fn Technician.writable_logs(self) -> sql.Writable<Logs> { Logs.writable(@dea
 pub fn Technician.writable_shifts(self) -> sql.Writable<Shifts> { Shifts.writable(@dealer) }
 
 // ## Warranty claims and their sheets
+// A sheet has copies of its shifts. So staff can read those, and still have no way to the others.
 
 pub type Claims {}
 
@@ -181,4 +182,32 @@ pub fn Technician.hold_shifts(self, edit tx: Tx, id: Id<Claims>, vin: Str, times
     update {Shifts.writable(@dealer)} set claim_id = {id}
     where vin = {vin} and engaged_at = any({times}::timestamptz[]) and claim_id is null
     """)
+}
+
+type Reach = every_dealer(Staff<Text>) | own_dealer(Technician)
+
+// A caller who may read claims.
+pub check ClaimReader { reach: Reach }
+
+pub ClaimReader is verbs.Caller<Text> {
+  checks = ["staff or technician"]
+
+  fn admit(take by: MaybeStaff<Text>, _given: (), edit tx: Tx) -> ClaimReader {
+    if by.staff is some(staff) { return ClaimReader { reach: :every_dealer(staff) } }
+    ClaimReader { reach: :own_dealer(Technician.admit(by.caller, (), edit tx)) }
+  }
+}
+
+pub fn ClaimReader.claims(self) -> sql.Rows<Claims> {
+  match @reach {
+    :every_dealer(staff) => Claims.whole().for_staff(staff).read_only()
+    :own_dealer(technician) => Claims.readable(technician.dealer)
+  }
+}
+
+pub fn ClaimReader.claimed_shifts(self) -> sql.Rows<ClaimedShifts> {
+  match @reach {
+    :every_dealer(staff) => ClaimedShifts.whole().for_staff(staff).read_only()
+    :own_dealer(technician) => ClaimedShifts.readable(technician.dealer)
+  }
 }

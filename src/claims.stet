@@ -6,8 +6,9 @@ import server/db { Tx }
 import server/http { Created }
 import server/row
 import server/row_ids { Id }
+import server/sheets
 import server/verbs { Verbs }
-import ./access { Claims, Technician }
+import ./access { ClaimReader, Claims, Technician }
 import ./dealers
 import ./shift_log { Vin }
 import ./verdicts { Entry }
@@ -15,6 +16,8 @@ import ./verdicts { Entry }
 pub fn add_routes(edit router: http.Router<Text>) {
   // Its filter can be as slow as a search's.
   router.with(http.Options { time_limit: 30s }, group => group.change("POST /claims", file))
+  router.query("GET /claims/:id", show)
+  router.query("GET /claims/:id/shifts.csv", export_sheet)
 }
 
 type Status = open | approved | rejected | cancelled
@@ -111,4 +114,22 @@ fn add_claim(technician: Technician, edit tx: Tx, new: NewClaim, counts: Counts)
       {counts.flare}, {counts.tie_up}, {counts.harsh}, {counts.total})
     returning *
     """))
+}
+
+// ## Reading
+
+// Another dealer's claim gets 404.
+fn show(reader: ClaimReader, edit tx: Tx, id: Id<Claims>) -> Claim {
+  error.found(tx.find<Claim>(reader.claims(), id))
+}
+
+fn export_sheet(reader: ClaimReader, edit tx: Tx, id: Id<Claims>) -> http.Response {
+  found = show(reader, edit tx, id)
+  shifts = tx.all<Entry>(
+    "select * from {reader.claimed_shifts()} where claim_id = {found.id} order by engaged_at"
+  )
+
+  var sheet = verdicts.new_sheet()
+  verdicts.add_rows(edit sheet, shifts)
+  sheets.download("shifts.csv", sheet)
 }

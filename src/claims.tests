@@ -1,10 +1,13 @@
 // The scenes here start from the same two dealers and their logs.
+import csv
 import tasks
 import time
 import server/scenarios { Reply, TestClient, anonymous }
 import server/test_db
 import ./accounts { admin, signed_in }
 import ./dealers { hire, new_dealer }
+import ./gear_pairs { calibration }
+import ./model { Listed }
 import ./uploads { log_of, sedan, upshift, with_bounds }
 
 with scenarios
@@ -63,6 +66,14 @@ fn outcome(reply: Reply) -> (Int, Text) { (reply.status(), reply.text_at("code")
 
 fn total(client: TestClient, filter: Str) -> Int {
   client.get("/shifts/counts?filter={filter.percent_encode()}").int_at("total")
+}
+
+fn path_of(filed: Reply) -> Text { "/claims/{filed.text_at("id")}" }
+
+fn sheet_of(client: TestClient, filed: Reply) -> Text {
+  sheet = client.get("{path_of(filed)}/shifts.csv")
+  expect sheet.status() == 200
+  sheet.body
 }
 
 fn is_just_now(text: Str) -> Bool { time.parse(text) is some(at) and 0s <= Clock.now() - at < 1s }
@@ -210,5 +221,57 @@ test "a log that's claimed and withdrawn at once is either held or gone" {
     if left == 1 {
       expect withdrawn.text_at("error").contains(filed.text_at("id"))
     }
+  })
+}
+
+// ## Reading
+
+test "a claim's sheet is the export of its shifts, oldest first, with its id in the last column" {
+  with_network(network => {
+    ann = network.ann
+    filed = ann.post("/claims", claim_of())
+    (id, sheet) = (filed.text_at("id"), sheet_of(ann, filed))
+    expect network.amy.get(path_of(filed)).body == filed.body
+    expect csv.decode<Listed>(sheet, ',').map(row => row.verdict) == ["flare", "tie_up", "harsh"]
+    expect sheet.lines()[0].ends_with(",log_id,claim_id") and sheet.count(",{id}\r\n") == 3
+    expect sheet == ann.get("/shifts.csv?sort=engaged_at&filter=claim_id%3D'{id}'").body
+    expect ann.get("/shifts.csv").body.count(",\r\n") == 4
+  })
+}
+
+test "only its own dealer and staff can read a claim, and it doesn't hold another dealer's shifts" {
+  with_network(network => {
+    (sam, staff) = (network.sam, network.staff)
+    norths = network.ann.post("/claims", claim_of())
+    for end in ["", "/shifts.csv"] {
+      hidden = sam.get("{path_of(norths)}{end}")
+      expect hidden.status() == 404
+      expect hidden.body == sam.get("/claims/00000000-0000-4000-8000-000000000000{end}").body
+      expect anonymous().get("{path_of(norths)}{end}").status() == 401
+    }
+
+    souths = sam.post("/claims", claim_of())
+    expect souths.int_at("counts.total") == 3 and souths.text_at("dealer") == "South Motors"
+    for (owner, filed) in [(network.ann, norths), (sam, souths)] {
+      expect staff.get(path_of(filed)).body == filed.body
+      expect sheet_of(staff, filed) == sheet_of(owner, filed)
+    }
+
+    expect staff.get("/shifts").status() == 403
+  })
+}
+
+test "a claim stays as it was through a new upload, new bounds and the removal of its filer" {
+  with_network(network => {
+    (amy, staff) = (network.amy, network.staff)
+    filed = network.ann.post("/claims", claim_of())
+    sheet = sheet_of(amy, filed)
+    later = amy.post("/logs", log_of([upshift(9, 80)])).text_at("id")
+    expect staff.put("/gear-pairs/1/2", calibration(max_slip_ms: 99)).status() == 204
+    expect staff.delete(network.anns_account).status() == 204
+
+    expect amy.get(path_of(filed)).body == filed.body and sheet_of(amy, filed) == sheet
+    listed = amy.get("/shifts?filter=log_id%3D'{later}'")
+    expect listed.text_at("items.0.verdict") == "flare" and not listed.contains("claim_id")
   })
 }

@@ -12,7 +12,7 @@ import server/members
 import server/members_sql
 import server/session
 import server/session_sql
-import ./access { Technician }
+import ./access { ClaimReader, Technician }
 import ./accounts
 import ./claims
 import ./database
@@ -26,8 +26,11 @@ import ./verdicts
 const staff_role = 1
 
 // These are the only ways to the tables that access.stet declares. So a shift is only reached
-// through a Technician, and never by staff. Before you add one, see what it could give away.
+// through a Technician, and staff only see a claim's copy of one. Before you add a way, see what it
+// could give away.
 claim never uses sql.any_owned except [
+  ClaimReader.claimed_shifts,
+  ClaimReader.claims,
   Technician.admit,
   Technician.hold_shifts,
   Technician.own_dealer,

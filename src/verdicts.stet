@@ -156,8 +156,7 @@ fn count(technician: Technician, edit tx: Tx, request: Request, search: Search) 
 const max_export_rows = 100_000
 
 fn export_sheet(technician: Technician, request: Request, search: Search) -> http.Response {
-  var sheet = csv.Writer.for_people(','), row_count = 0
-  sheet.write_header<Entry>()
+  var sheet = new_sheet(), row_count = 0
   db.each_batch(search.query(technician, request).select<Entry>(), entries => {
     row_count += entries.size
     if row_count > max_export_rows {
@@ -168,10 +167,20 @@ fn export_sheet(technician: Technician, request: Request, search: Search) -> htt
       )
     }
 
-    for entry in entries {
-      sheet.write_record(entry) catch _ { panic("each of an Entry's fields fits a cell") }
-    }
+    add_rows(edit sheet, entries)
   })
 
   sheets.download("shifts.csv", sheet)
+}
+
+pub fn new_sheet() -> csv.Writer {
+  var sheet = csv.Writer.for_people(',')
+  sheet.write_header<Entry>()
+  sheet
+}
+
+pub fn add_rows(edit sheet: csv.Writer, entries: [Entry]) {
+  for entry in entries {
+    sheet.write_record(entry) catch _ { panic("each of an Entry's fields fits a cell") }
+  }
 }
