@@ -168,7 +168,11 @@ ClaimedShifts is tables.OfTenant {
   outlives = ["log_id"]
 }
 
-// main.stet lists the functions that may call these three.
+// main.stet lists the functions that may call these four.
+pub fn claims_for_staff(staff: Staff<Text>) -> sql.Writable<Claims, sql.Everyone> {
+  Claims.whole().for_staff(staff)
+}
+
 pub fn Technician.writable_claims(self) -> sql.Writable<Claims> { Claims.writable(@dealer) }
 
 pub fn Technician.writable_claimed_shifts(self) -> sql.Writable<ClaimedShifts> {

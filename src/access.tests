@@ -35,7 +35,7 @@ fn set_up_dealer(name: Str) -> Customer {
   Customer {
     people: [technician],
     staff: [staff],
-    staff_only: ["/dealers/*", "PUT /gear-pairs/*"],
+    staff_only: ["/dealers/*", "PUT /gear-pairs/*", "/claims/:id/approve", "/claims/:id/reject"],
     leavers: [
       (signed_in("{name}-spare"), staff.new_request("DELETE", "{technicians}/{spare_id}", "")),
     ],

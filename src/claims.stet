@@ -1,9 +1,10 @@
-// Technicians file warranty claims, each of which holds some of their dealer's shifts.
+// Technicians file warranty claims, each of which holds some of their dealer's shifts, and the
+// maker's staff decide them.
 import error
 import json { Json }
 import sql { Row }
 import server/db { Tx }
-import server/http { Created }
+import server/http { Created, Staff }
 import server/row
 import server/row_ids { Id }
 import server/sheets
@@ -16,11 +17,16 @@ import ./verdicts { Entry }
 pub fn add_routes(edit router: http.Router<Text>) {
   // Its filter can be as slow as a search's.
   router.with(http.Options { time_limit: 30s }, group => group.change("POST /claims", file))
+  router.change("POST /claims/:id/approve", approve)
+  router.change("POST /claims/:id/reject", reject)
+  router.change("POST /claims/:id/cancel", cancel)
   router.query("GET /claims/:id", show)
   router.query("GET /claims/:id/shifts.csv", export_sheet)
 }
 
 type Status = open | approved | rejected | cancelled
+Status is Row
+
 data Counts { flare: Int, tie_up: Int, harsh: Int, total: Int }
 
 // The names are copies, so that they outlast their accounts.
@@ -113,6 +119,43 @@ fn add_claim(technician: Technician, edit tx: Tx, new: NewClaim, counts: Counts)
       {new.complaint}, {filed_by}, now(),
       {counts.flare}, {counts.tie_up}, {counts.harsh}, {counts.total})
     returning *
+    """))
+}
+
+// ## Closing
+
+fn approve(staff: Staff<Text>, edit tx: Tx, id: Id<Claims>) -> Claim {
+  close(access.claims_for_staff(staff), edit tx, id, :approved)
+}
+
+data Rejection is Json { reason: Statement }
+
+fn reject(staff: Staff<Text>, edit tx: Tx, id: Id<Claims>, rejection: Rejection) -> Claim {
+  close(access.claims_for_staff(staff), edit tx, id, :rejected, rejection.reason)
+}
+
+fn cancel(technician: Technician, edit tx: Tx, id: Id<Claims>) -> Claim {
+  close(technician.writable_claims(), edit tx, id, :cancelled)
+}
+
+// Unless the claim is approved, the database then frees its shifts.
+fn close<W: sql.Ownership>(
+  claims: sql.Writable<Claims, W>,
+  edit tx: Tx,
+  id: Id<Claims>,
+  status: Status,
+  reason: Str? = none,
+) -> Claim {
+  if error.found(tx.find<Claim>(claims, id)).status != :open {
+    fail error.conflict("This claim is already closed.", code: "closed")
+  }
+
+  wait_to_write(edit tx)
+  closed_by = dealers.callers_name(edit tx)
+  row.required(tx.execute_one<Claim>("""
+    update {claims}
+    set status = {status}, closed_by = {closed_by}, closed_at = now(), reason = {reason}
+    where id = {id} returning *
     """))
 }
 

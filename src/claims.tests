@@ -2,7 +2,7 @@
 import csv
 import tasks
 import time
-import server/scenarios { Reply, TestClient, anonymous }
+import server/scenarios { Reply, TestClient, anonymous, wait }
 import server/test_db
 import ./accounts { admin, signed_in }
 import ./dealers { hire, new_dealer }
@@ -273,5 +273,121 @@ test "a claim stays as it was through a new upload, new bounds and the removal o
     expect amy.get(path_of(filed)).body == filed.body and sheet_of(amy, filed) == sheet
     listed = amy.get("/shifts?filter=log_id%3D'{later}'")
     expect listed.text_at("items.0.verdict") == "flare" and not listed.contains("claim_id")
+  })
+}
+
+// ## Closing
+
+pub table Closing | status: Str | is_for_staff: Bool | body: Str {
+  approve         | "approved"  | true               | ""
+  reject          | "rejected"  | true               | `{"reason":"No road test"}`
+  cancel          | "cancelled" | false              | ""
+}
+
+pub fn Closing.send(self, client: TestClient, id: Str) -> Reply {
+  client.post("/claims/{id}/{@name}", @body)
+}
+
+// Closes the claim as staff or as Amy, whichever may.
+fn Network.close(self, closing: Closing, filed: Reply) -> Reply {
+  closing.send(if closing.is_for_staff { @staff } else { @amy }, filed.text_at("id"))
+}
+
+test "a claim is closed once, by whoever may, and then says who closed it and when" {
+  closing = each(Closing.all)
+  with_network(network => {
+    ann = network.ann
+    filed = ann.post("/claims", claim_of())
+    id = filed.text_at("id")
+    expect closing.send(if closing.is_for_staff { ann } else { network.staff }, id).status() == 403
+    expect Closing.cancel.send(network.sam, id).status() == 404
+
+    wait(1m)
+    closed = network.close(closing, filed)
+    closed_at = closed.text_at("closed_at")
+    added = json.object()
+      .put("closed_by", if closing.is_for_staff { "admin" } else { "amy" })
+      .put("closed_at", closed_at)
+    ending = if closing == :reject {
+      added.put("reason", "No road test").finish()
+    } else {
+      added.finish()
+    }
+
+    start = filed.body[..filed.body.size - 1].replace(`"open"`, "\"{closing.status}\"")
+    expect closed.status() == 200 and closed.body == "{start},{ending[1..]}"
+    expect is_just_now(closed_at)
+
+    for again in Closing.all {
+      expect outcome(network.close(again, filed)) == (409, "closed")
+    }
+
+    expect Closing.cancel.send(network.sam, id).status() == 404
+    expect ann.get(path_of(filed)).body == closed.body
+  })
+}
+
+test "an approved claim keeps holding its shifts" {
+  with_network(network => {
+    ann = network.ann
+    expect network.close(:approve, ann.post("/claims", claim_of())).status() == 200
+    expect outcome(ann.delete(network.log_a)) == (409, "claimed")
+    expect outcome(ann.post("/claims", claim_of())) == (422, "nothing_to_claim")
+  })
+}
+
+test "a cancelled claim's log can be withdrawn, and the claim keeps its counts and its sheet" {
+  with_network(network => {
+    ann = network.ann
+    filed = ann.post("/claims", claim_of())
+    sheet = sheet_of(ann, filed)
+    cancelled = network.close(:cancel, filed)
+    expect total(ann, "claim_id != null") == 0
+    expect ann.delete(network.log_a).status() == 204
+    expect ann.get(path_of(filed)).body == cancelled.body and cancelled.int_at("counts.total") == 3
+    expect sheet_of(ann, filed) == sheet
+  })
+}
+
+test "a rejection needs a reason, and frees the shifts for another claim" {
+  with_network(network => {
+    (ann, staff) = (network.ann, network.staff)
+    first = ann.post("/claims", claim_of())
+    (path, sheet) = (path_of(first), sheet_of(ann, first))
+    too_long = json.object().put("reason", "r".repeat(2001)).finish()
+    for body in ["", `{}`, `{"reason":null}`, `{"reason":" "}`, too_long] {
+      expect staff.post("{path}/reject", body).status() == 400
+    }
+
+    expect ann.get(path).text_at("status") == "open"
+    expect network.close(:reject, first).text_at("status") == "rejected"
+    expect ann.get(path).text_at("reason") == "No road test"
+
+    second = ann.post("/claims", claim_of())
+    (first_id, second_id) = (first.text_at("id"), second.text_at("id"))
+    expect second.status() == 201 and second_id != first_id
+    expect sheet_of(ann, second) == sheet.replace(first_id, second_id)
+    expect total(ann, "claim_id = '{second_id}'") == 3 and sheet_of(ann, first) == sheet
+  })
+}
+
+test "a filing that's repeated under its key gets the first reply, even once the claim is closed" {
+  with_network(network => {
+    ann = network.ann.with_header("idempotency-key", "k")
+    filed = ann.post("/claims", claim_of())
+    expect network.close(:cancel, filed).status() == 200
+    expect ann.post("/claims", claim_of()).body == filed.body
+    expect total(ann, "claim_id != null") == 0
+  })
+}
+
+test "of an approval and a cancellation that come at once, one closes the claim" {
+  with_network(network => {
+    filed = network.ann.post("/claims", claim_of())
+    closings: [Closing] = [:approve, :cancel]
+    replies = simulate(only: [], () => tasks.map_index(2, i => network.close(closings[i], filed)))
+    held = total(network.ann, "claim_id != null")
+    expect (replies[0].status(), replies[1].status(), held) is (200, 409, 3) | (409, 200, 0)
+    expect network.ann.get(path_of(filed)).body == replies[if held == 3 { 0 } else { 1 }].body
   })
 }

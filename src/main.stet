@@ -42,6 +42,7 @@ claim never uses sql.any_owned except [
   access.Claims.column,
   access.Dealers.column,
   access.Logs.column,
+  access.claims_for_staff,
   access.dealers_for_staff,
   access.gear_pairs,
   access.gear_pairs_for_staff,
@@ -52,10 +53,11 @@ claim never uses sql.any_owned except [
 claim never uses Technician.writable_shifts except [uploads.upload]
 claim never uses Technician.writable_logs except [uploads.upload, uploads.withdraw]
 
-// Only filing a warranty claim holds a shift, or writes to a sheet.
+// Only filing a warranty claim holds a shift, or writes to a sheet. Only its closing changes it.
 claim never uses Technician.hold_shifts except [claims.file]
 claim never uses Technician.writable_claimed_shifts except [claims.file]
-claim never uses Technician.writable_claims except [claims.file]
+claim never uses Technician.writable_claims except [claims.file, claims.cancel]
+claim never uses access.claims_for_staff except [claims.approve, claims.reject]
 
 fn add_routes(edit router: http.Router<Text>) {
   accounts.add_routes(edit router)
