@@ -3,8 +3,9 @@
 import error
 import json { Json }
 import sql { Row }
-import server/db { Tx }
-import server/http { Created, Staff }
+import server/db { Page, Tx }
+import server/http { Created, Request, Staff }
+import server/owned
 import server/row
 import server/row_ids { Id }
 import server/sheets
@@ -20,6 +21,7 @@ pub fn add_routes(edit router: http.Router<Text>) {
   router.change("POST /claims/:id/approve", approve)
   router.change("POST /claims/:id/reject", reject)
   router.change("POST /claims/:id/cancel", cancel)
+  router.query("GET /claims", list)
   router.query("GET /claims/:id", show)
   router.query("GET /claims/:id/shifts.csv", export_sheet)
 }
@@ -160,6 +162,25 @@ fn close<W: sql.Ownership>(
 }
 
 // ## Reading
+
+data Narrowing { status: Status?, vin: Vin? }
+Narrowing is http.Query { null_is_none = false }
+
+fn list(
+  reader: ClaimReader,
+  edit tx: Tx,
+  request: Request,
+  narrowing: Narrowing,
+  paging: owned.Wanted<500>,
+) -> Page<Claim> {
+  verdicts.check_parameters(request, name => name is "status" | "vin" | "limit" | "after")
+  var claims = reader.claims()
+  if narrowing.status is some(status) { claims = claims.where("status = {status}") }
+  if narrowing.vin is some(vin) { claims = claims.where("vin = {vin}") }
+
+  // A page's `next` shows these keys. A serial number would tell how many claims others have filed.
+  tx.page<Claim>(claims, "filed_at desc, id desc", paging.page())
+}
 
 // Another dealer's claim gets 404.
 fn show(reader: ClaimReader, edit tx: Tx, id: Id<Claims>) -> Claim {

@@ -138,7 +138,7 @@ test "a claim that's mistaken or has nothing to take is refused, and saves nothi
 
     expect network.staff.post("/claims", claim_of()).status() == 403
     expect anonymous().post("/claims", claim_of()).status() == 401
-    expect test_db.rows("select id from claim").is_empty()
+    expect network.ann.get("/claims").body == `{"items":[]}`
   })
 }
 
@@ -389,5 +389,60 @@ test "of an approval and a cancellation that come at once, one closes the claim"
     held = total(network.ann, "claim_id != null")
     expect (replies[0].status(), replies[1].status(), held) is (200, 409, 3) | (409, 200, 0)
     expect network.ann.get(path_of(filed)).body == replies[if held == 3 { 0 } else { 1 }].body
+  })
+}
+
+// ## Listing
+
+// Returns the repair orders of the claims on all of the list's pages.
+fn orders_listed(client: TestClient, query: Str = "") -> List<Text> {
+  var page = client.get("/claims?{query}"), orders = List<Text>()
+  loop {
+    orders += List.filled_by(page.int_at("items.size"), i => page.text_at("items.{i}.repair_order"))
+    next = json.parse(page.body).at("next").opt_text() else return orders
+    page = client.get("/claims?{query}&after={next}")
+  }
+}
+
+test "claims are listed newest first, and narrowed by dealer, status and vehicle" {
+  with_network(network => {
+    (ann, sam, staff) = (network.ann, network.sam, network.staff)
+    rejected = network.close(:reject, ann.post("/claims", claim_of(repair_order: "first")))
+    expect orders_listed(sam).is_empty()
+    for (client, vin, order) in [(ann, sedan, "again"), (sam, sedan, "south"), (ann, van, "van")] {
+      wait(1s)
+      expect client.post("/claims", claim_of(vin: vin, repair_order: order)).status() == 201
+    }
+
+    expect ann.get("/claims?status=rejected").json_at("items") == "[{rejected.body}]"
+    for limit in ["limit=1", "limit=500"] {
+      expect orders_listed(ann, limit) == ["van", "again", "first"]
+      expect orders_listed(sam, limit) == ["south"]
+      expect orders_listed(staff, limit) == ["van", "south", "again", "first"]
+      expect orders_listed(staff, "{limit}&vin={sedan}") == ["south", "again", "first"]
+      expect orders_listed(ann, "{limit}&vin={sedan}&status=open") == ["again"]
+      expect orders_listed(staff, "{limit}&status=approved").is_empty()
+    }
+  })
+}
+
+test "a list of claims refuses an impossible value or another parameter" {
+  query = each(
+    "status=Open",
+    "state=open",
+    "status=",
+    "status=open&status=approved",
+    "vin=1hgcm82633a004352",
+    "vin=",
+    "filter=true",
+    "sort=vin",
+    "limit=0",
+    "after=nonsense",
+  )
+
+  with_network(network => {
+    for client in [network.ann, network.staff] {
+      expect client.get("/claims?{query}").status() == 400
+    }
   })
 }

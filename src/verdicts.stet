@@ -82,16 +82,19 @@ fn Search.query(
   request: Request,
   others: [Str] = [],
 ) -> db_query.Query {
-  (_, query_string) = request.target().cut('?')
-  for parameter in url.parse_query(query_string else "") {
-    if parameter.name is not "filter" | "sort" and not others.has(parameter.name) {
-      fail error.with_field(error.bad_request("isn't a parameter of this route"), parameter.name)
-    }
-  }
-
+  check_parameters(request, name => name is "filter" | "sort" or others.has(name))
   filter = read_filter(@filter)
   sort = filters.parse_sort(if @sort.is_blank() { "-engaged_at" } else { @sort })
   db_query.build("shifts", filter, sort, _ => shift_table(technician))
+}
+
+pub fn check_parameters(request: Request, is_known: fn(Str) -> Bool) {
+  (_, query_string) = request.target().cut('?')
+  for parameter in url.parse_query(query_string else "") {
+    if not is_known(parameter.name) {
+      fail error.with_field(error.bad_request("isn't a parameter of this route"), parameter.name)
+    }
+  }
 }
 
 // Returns the shifts that a search with this filter would list, in no order.
