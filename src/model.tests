@@ -3,8 +3,9 @@
 import csv { Csv }
 import json { Json }
 import tasks
-import server/scenarios { TestClient, kill, start }
+import server/scenarios { TestClient, kill, start, wait }
 import ./accounts { admin, signed_in }
+import ./claims { Closing, claim_of }
 import ./dealers { hire, new_dealer, technician }
 import ./gear_pairs { calibration }
 import ./main { with_server }
@@ -46,12 +47,24 @@ const first_start = Moment.from_seconds(1_799_193_598)  // two seconds before mi
 
 type Flaw = released_early | overlaps_previous
 
+// What a claim's filter asks for.
+table Wanted         | filter: Str {
+  anything           | ""
+  no_flare           | "verdict != 'flare'"
+  first_day          | "date = 2027-01-05"
+  held_or_from_first | "claim_id != null or from_gear = 1"
+}
+
+data Filing { dealer: Dealer, vehicle: Vehicle, wanted: Wanted }
+
 type Action =
   | set_bounds(Pair, Stored)
   | upload(Upload)
   | upload_out_of_order(Upload, Flaw)
   | upload_again(Few, Lag)
   | withdraw(Dealer, Few)
+  | file(Filing)
+  | close(Closing, Dealer, Few)
   | crash
 
 type Actions = List<Action> where it.size <= 10
@@ -172,6 +185,18 @@ fn Listed.overlaps(self, other: Listed) -> Bool {
   @vin == other.vin and max(@engaged_at, other.engaged_at) <= released_at
 }
 
+fn Wanted.passes(self, row: Listed) -> Bool {
+  match self {
+    :anything => true
+    :no_flare => row.verdict != "flare"
+    :first_day => row.date == "2027-01-05"
+    :held_or_from_first => row.claim_id is not none or row.from_gear == 1
+  }
+}
+
+// `shown` is the last reply that filed or closed it.
+data Claimed { id: Text, dealer: Dealer, is_open: Bool, shown: Text, sheet: List<Listed> }
+
 // `clients` and `rows` have an item for each dealer. `log_ids` keeps those that were withdrawn.
 type Model {
   staff: TestClient,
@@ -180,6 +205,7 @@ type Model {
   rows: [List<Listed>; 2] = [[], []],
   log_ids: List<Text> = [],
   uploads: List<Upload> = [],
+  claims: List<Claimed> = [],
 }
 
 fn Model.set_bounds(edit self, pair: Pair, stored: Stored) {
@@ -218,9 +244,64 @@ fn Model.upload(edit self, upload: Upload) {
 fn Model.withdraw(edit self, dealer: Dealer, nth_newest: Few) {
   log_id = @log_ids.reversed().get(nth_newest) else return
   edit rows = @rows[Int(dealer)]
-  status = if rows.any(row => row.log_id == log_id) { 204 } else { 404 }
-  expect @clients[Int(dealer)].delete("/logs/{log_id}").status() == status
+  reply = @clients[Int(dealer)].delete("/logs/{log_id}")
+  holders = rows.filter(row => row.log_id == log_id).filter_map(row => row.claim_id)
+  if not holders.is_empty() {
+    expect reply.status() == 409 and holders.any(id => reply.text_at("error").contains(id))
+    return
+  }
+
+  expect reply.status() == if rows.any(row => row.log_id == log_id) { 204 } else { 404 }
   rows.retain(row => row.log_id != log_id)
+}
+
+fn Filing.takes(self, row: Listed) -> Bool {
+  row.vin == @vehicle.vin
+    and @wanted.passes(row)
+    and row.verdict != "normal"
+    and row.claim_id is none
+}
+
+fn Model.file(edit self, filing: Filing) {
+  dealer = filing.dealer
+  reply = @clients[Int(dealer)].post("/claims", claim_of(filing.wanted.filter, filing.vehicle.vin))
+  edit rows = @rows[Int(dealer)]
+  if not rows.any(row => filing.takes(row)) {
+    expect reply.status() == 422 and reply.text_at("code") == "nothing_to_claim"
+    return
+  }
+
+  expect reply.status() == 201
+  id = reply.text_at("id")
+  for edit row in rows {
+    if filing.takes(row) { row.claim_id = id }
+  }
+
+  sheet = rows.filter(row => row.claim_id == id).sorted_by(row => row.engaged_at)
+  expect reply.int_at("counts.total") == sheet.size
+  for verdict in ["flare", "tie_up", "harsh"] {
+    expect reply.int_at("counts.{verdict}") == sheet.count(row => row.verdict == verdict)
+  }
+
+  @claims.push(Claimed { id, dealer, is_open: true, shown: reply.body, sheet })
+  wait(1ms)  // so that the next is newer
+}
+
+// The dealer only matters to a cancellation.
+fn Model.close(edit self, closing: Closing, dealer: Dealer, nth: Few) {
+  if @claims.is_empty() { return }
+  edit claimed = @claims[nth % @claims.size]
+  reply = closing.send(if closing == :cancel { @clients[Int(dealer)] } else { @staff }, claimed.id)
+  is_hidden = closing == :cancel and dealer != claimed.dealer
+  expect reply.status() == if is_hidden { 404 } else if claimed.is_open { 200 } else { 409 }
+  if reply.status() != 200 { return }
+
+  expect reply.text_at("status") == closing.status
+  claimed.is_open = false
+  claimed.shown = reply.body
+  for edit row in @rows[Int(claimed.dealer)] {
+    if closing != :approve and row.claim_id == claimed.id { row.claim_id = none }
+  }
 }
 
 fn Model.act(edit self, action: Action) {
@@ -235,6 +316,8 @@ fn Model.act(edit self, action: Action) {
       @upload(Upload { ..earlier, lag })
     }
     :withdraw(dealer, nth_newest) => @withdraw(dealer, nth_newest)
+    :file(filing) => @file(filing)
+    :close(closing, dealer, nth) => @close(closing, dealer, nth)
     :crash => {
       kill()
       start([])
@@ -252,6 +335,19 @@ fn Model.compare(self) {
     for verdict in ["flare", "tie_up", "harsh", "normal"] {
       expect counts.int_at(verdict) == listed.count(row => row.verdict == verdict)
     }
+
+    expect_claims(client, @claims.filter(claimed => Int(claimed.dealer) == i))
+  }
+
+  expect_claims(@staff, @claims)
+}
+
+fn expect_claims(client: TestClient, claims: [Claimed]) {
+  newest_first = claims.reversed().map(claimed => claimed.shown)
+  expect client.get("/claims").json_at("items") == "[{newest_first.join(",")}]"
+  for claimed in claims {
+    sheet = client.get("/claims/{claimed.id}/shifts.csv").body
+    expect csv.decode<Listed>(sheet, ',') == claimed.sheet
   }
 }
 
@@ -271,6 +367,42 @@ test "the server agrees with a plain list of each dealer's verdicts" (
     for action in first_uploads.map(upload => Action.upload(upload)) + repeats + actions {
       model.act(action)
       model.compare()
+    }
+  })
+}
+
+// One dealer's two logs are of the same vehicle, and the other has a copy of the first. Each step
+// is a filing, a closing and a withdrawal, which the actions above seldom bring together.
+test "the server agrees with the plain list on which shifts are claimed, held and freed" (
+  bounds: [Stored; 4],
+  plans: [Plans; 2],
+  steps: [(Dealer, Wanted, Closing, Few, Few); 4],
+) {
+  set_time_limit(5m)
+  with_server(() => {
+    var model = Model { staff: admin(), clients: [technician("ann"), technician("bo")] }
+    for i, stored in bounds { model.set_bounds(Pair.all[i], stored) }
+    lag = Lag { milliseconds: 0, has_extra_microsecond: false }
+    first = Upload { dealer: :ann, vehicle: :sedan, start_second: 0, lag, shifts: plans[0] }
+    for upload in [
+      Upload { ..first, dealer: :bo },
+      Upload { ..first, start_second: 3, shifts: plans[1] },
+      first,
+    ] {
+      model.upload(upload)
+    }
+
+    for (dealer, wanted, closing, nth_claim, nth_log) in steps {
+      actions: [Action] = [
+        :file(Filing { dealer, vehicle: :sedan, wanted }),
+        :close(closing, dealer, nth_claim),
+        :withdraw(dealer, nth_log),
+      ]
+
+      for action in actions {
+        model.act(action)
+        model.compare()
+      }
     }
   })
 }

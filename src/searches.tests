@@ -4,6 +4,7 @@ import csv
 import json
 import server/scenarios { TestClient }
 import ./accounts { admin }
+import ./claims { claim_of }
 import ./database { save_again }
 import ./dealers { technician }
 import ./gear_pairs { calibration }
@@ -29,6 +30,7 @@ type Field =
   | ratio
   | tolerance_rpm
   | log_id
+  | claim_id
 
 // The field's value as a filter writes it.
 fn Field.literal(self, row: Listed) -> Text {
@@ -47,13 +49,14 @@ fn Field.literal(self, row: Listed) -> Text {
     :ratio => "{row.ratio}"
     :tolerance_rpm => "{row.tolerance_rpm}"
     :log_id => "'{row.log_id}'"
+    :claim_id => if row.claim_id is some(id) { "'{id}'" } else { "null" }
   }
 }
 
-// This sorts as the field does.
+// This sorts as the field does, with a null last.
 fn Field.key(self, row: Listed) -> Text {
   match self {
-    :vin | :date | :verdict | :log_id => @literal(row)
+    :vin | :date | :verdict | :log_id | :claim_id => @literal(row)
     :engaged_at => row.engaged_at.micros().zero_pad(20)
     else => @literal(row).pad_start(20, '0')
   }
@@ -78,11 +81,12 @@ fn Condition.written(self, all: [Listed]) -> Text {
 
 fn Condition.passes(self, row: Listed, all: [Listed]) -> Bool {
   (own, other) = (@field.key(row), @field.key(all[@like]))
+  has_null = own == "null" or other == "null"
   match @comparison {
     :equal => own == other
     :differs => own != other
-    :below => own < other
-    :at_least => own >= other
+    :below => own < other and not has_null
+    :at_least => own >= other and not has_null
   }
 }
 
@@ -147,7 +151,7 @@ fn check_search(client: TestClient, search: Search, all: [Listed]) {
 }
 
 // Every field has ties. Two of the VINs look like numbers to a spreadsheet, and two of the logs
-// start a microsecond apart. Another dealer has the same logs.
+// start a microsecond apart. Two claims hold some of the shifts. Another dealer has the same logs.
 fn with_shifts(scene: fn(TestClient, List<Listed>)) {
   logs: [(Str, Str)] = [
     (sedan, "2027-01-05T23:59:57Z"),
@@ -169,6 +173,10 @@ fn with_shifts(scene: fn(TestClient, List<Listed>)) {
         expect uploaded.status() == 201
         if vin == sedan { save_again(uploaded.text_at("id"), sedan) }
       }
+    }
+
+    for (vin, _) in logs[..2] {
+      expect ann.post("/claims", claim_of(none, vin)).status() == 201
     }
 
     all = read_pages(ann, "")

@@ -4,6 +4,7 @@ import sql
 import server/scenarios { TestClient }
 import server/test_db
 import ./accounts { admin, signed_in }
+import ./claims { claim_of }
 import ./database
 import ./dealers { hire }
 import ./gear_pairs { calibration }
@@ -94,5 +95,16 @@ test "a log can't overlap the end of the longest saved shift, though a later one
     expect ann.post("/logs", log_of([upshift(0)], sedan, "2026-12-01T00:00:00Z")).status() == 409
     expect ann.post("/logs", log_of([upshift(0)], sedan, "2026-12-01T00:00:00.000001Z")).status()
       == 201
+  })
+}
+
+test "a shift that an earlier release saved can be claimed, and is then held" {
+  with_old_rows(ann => {
+    expect not ann.get("/shifts").contains("claim_id")
+    filed = ann.post("/claims", claim_of(none))
+    expect filed.json_at("counts") == `{"flare":0,"tie_up":1,"harsh":0,"total":1}`
+    held = ann.get("/shifts?filter=claim_id!%3Dnull")
+    expect held.int_at("items.0.torque_phase_ms") == 2_592_000_000
+    expect ann.delete("/logs/{held.text_at("items.0.log_id")}").text_at("code") == "claimed"
   })
 }
