@@ -29,6 +29,10 @@ fn set_up_dealer(name: Str) -> Customer {
     expect technician.get("{path}?filter=vin%3D'{vin}'&sort=date").status() == 200
   }
 
+  // The search can send this log again, even once claims hold the others.
+  withdrawn = technician.post("/logs", log_of([upshift(5)], real_vin))
+  expect technician.delete("/logs/{withdrawn.text_at("id")}").status() == 204
+
   // This leaves the flare that has the real VIN to be claimed.
   expect technician.post("/claims", claim_of("slip_ms = 99", vin, name, name)).status() == 201
 

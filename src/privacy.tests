@@ -6,6 +6,7 @@ import json
 import server/scenarios { TestClient, anonymous }
 import server/two_worlds
 import ./accounts { admin }
+import ./claims { Closing, claim_of }
 import ./dealers { technician }
 import ./uploads { log_of, sedan, two_sample_upshift, upshift, with_bounds }
 
@@ -114,6 +115,45 @@ test "neither staff nor a stranger can tell that a dealer has uploaded a log" {
       outsiders: [admin(), anonymous()],
       () => ann.post("/logs", anns_log()),
     )
+  })
+}
+
+test "nothing that a dealer is sent depends on another's claim for the same shifts" {
+  set_time_limit(5m)
+  two_worlds.run(with_bounds, worlds => {
+    (ann, bo) = (technician("ann"), technician("bo"))
+    log_paths = [ann, bo].map(client => "/logs/{client.post("/logs", anns_log()).text_at("id")}")
+    expect bo.post("/claims", claim_of("verdict = 'harsh'")).status() == 201
+    secret = worlds.secretly(
+      owner: ann,
+      outsiders: [bo],
+      () => ann.with_header("idempotency-key", "k").post("/claims", claim_of()),
+    )
+
+    hidden_id = secret.text_at("id")
+    expect Closing.cancel.send(bo, hidden_id).status() == 404
+    expect bo.delete(log_paths[0]).status() == 404
+    expect bo.with_header("idempotency-key", "k").post("/claims", claim_of()).int_at("counts.total")
+      == 2
+
+    // Her claim is between his two, so a cursor or an extra page would show it.
+    next = bo.get("/claims?limit=1&vin={sedan}").text_at("next")
+    worlds.also_get([
+      "/claims?limit=1&vin={sedan}&after={next}",
+      "/shifts?limit=1&sort=claim_id",
+      "/shifts/counts?filter=claim_id%3D'{hidden_id}'",
+    ])
+  })
+}
+
+test "a claim shows staff nothing of the shifts that it didn't take" {
+  set_time_limit(5m)
+  two_worlds.run(with_bounds, worlds => {
+    (ann, staff) = (technician("ann"), admin())
+    expect ann.post("/logs", log_of([upshift(9, slip_ms: 70)])).status() == 201
+    _ = worlds.secretly(owner: ann, outsiders: [staff], () => ann.post("/logs", anns_log()))
+    id = ann.post("/claims", claim_of("slip_ms = 70")).text_at("id")
+    expect staff.get("/claims/{id}/shifts.csv").body.count(sedan) == 1
   })
 }
 
