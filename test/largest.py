@@ -1,5 +1,5 @@
 #!/usr/bin/env python3
-"""Runs the built server on the largest logs and the largest export that its limits allow."""
+"""Runs the built server on the largest logs, export and claims that its limits allow."""
 import csv
 import http.client
 import io
@@ -15,6 +15,7 @@ from concurrent.futures import ThreadPoolExecutor
 
 MAX_BODY = 10 << 20
 MAX_EXPORT_ROWS = 100_000
+MAX_CLAIM_SHIFTS = 10_000
 PASSWORD = "a password for this test"
 FIRST_GEAR = {"ratio": 2.5, "tolerance_rpm": 0}
 BOUNDS = {"max_slip_ms": 50, "min_torque_phase_ms": 1, "max_torque_phase_ms": 250}
@@ -100,13 +101,16 @@ def check_slow_searches(searcher, bystander):
         connection.close()
 
 
-def check_races(admin):
-    """Has colleagues send overlapping logs at once, which can deadlock inside a real database."""
+def new_colleagues(admin):
     dealer = call("POST", "/dealers", admin, {"name": "racers"}, 201)["id"]
     names = [f"racer{n}" for n in range(12)]
     for name in names:
         call("POST", f"/dealers/{dealer}/technicians", admin, {"name": name, "password": PASSWORD}, 201)
-    tokens = [log_in(name) for name in names]
+    return [log_in(name) for name in names]
+
+
+def check_races(tokens):
+    """Has colleagues send overlapping logs at once, which can deadlock inside a real database."""
 
     def send(vehicle, n):
         body = log(vehicle, [shift(n, n + 100, [n, n + 100], 2)], size=0)
@@ -116,6 +120,85 @@ def check_races(admin):
         for vehicle in range(100):
             statuses = sorted(pool.map(send, [vehicle] * len(tokens), range(len(tokens))))
             assert statuses == [201] + [409] * (len(tokens) - 1), statuses
+
+
+def harsh_log(vehicle, count):
+    return log(vehicle, [shift(at, at, [at, at + 1], 2) for at in range(0, 2 * count, 2)], size=0)
+
+
+def claim(vehicle, **fields):
+    return {"vin": f"TEST{vehicle:013}", "repair_order": "RO-1", "complaint": "Harsh", **fields}
+
+
+def at_once(*calls):
+    """Sends each (method, path, token, body), and returns their statuses and their JSON."""
+    def send(sent):
+        reply = request(*sent)
+        return reply.status, json.loads(reply.read() or "null")
+
+    with ThreadPoolExecutor(len(calls)) as pool:
+        return tuple(zip(*pool.map(send, calls)))
+
+
+def check_largest_claims(admin):
+    """Has several dealers file the largest claim at once, and then cancel it at once."""
+    tokens = [new_technician(admin, f"filer{n}") for n in range(8)]
+    log_ids = [call("POST", "/logs", who, harsh_log(5, MAX_CLAIM_SHIFTS + 1), 201)["id"] for who in tokens]
+    assert call("POST", "/claims", tokens[0], claim(5), 422)["code"] == "too_many_rows"
+
+    largest = claim(5, filter="engaged_at > 2027-01-05T09:30:00Z")
+    statuses, claims = at_once(*[("POST", "/claims", who, largest) for who in tokens])
+    assert set(statuses) == {201}, statuses
+    assert all(filed["counts"]["total"] == MAX_CLAIM_SHIFTS for filed in claims)
+    paths = ["/claims/" + filed["id"] for filed in claims]
+    sheet = call("GET", paths[0] + "/shifts.csv", admin)
+    assert len(sheet.splitlines()) == 1 + MAX_CLAIM_SHIFTS
+    assert sheet == call("GET", "/shifts.csv?sort=engaged_at&filter=claim_id!%3Dnull", tokens[0])
+    assert call("DELETE", "/logs/" + log_ids[0], tokens[0], status=409)["code"] == "claimed"
+
+    # Held shifts don't count towards the limit.
+    last = call("POST", "/claims", tokens[1], claim(5), 201)
+    assert last["counts"]["total"] == 1
+
+    statuses, _ = at_once(*[("POST", path + "/cancel", who, None) for path, who in zip(paths, tokens)])
+    assert set(statuses) == {200}, statuses
+    call("DELETE", "/logs/" + log_ids[0], tokens[0], status=204)
+    assert call("GET", paths[0] + "/shifts.csv", tokens[0]) == sheet
+
+
+def check_largest_page(admin):
+    """Lists a full page of claims, whose texts are as long in JSON as any can be."""
+    token, text = new_technician(admin, "writer"), "\x01" * 2000
+    call("POST", "/logs", token, harsh_log(6, 1), 201)
+    ids = []
+    for _ in range(501):
+        ids.append(json.load(request("POST", "/claims", token, claim(6, complaint=text)))["id"])
+        assert request("POST", f"/claims/{ids[-1]}/reject", admin, {"reason": text}).status == 200
+
+    page = call("GET", "/claims", token)
+    rest = call("GET", "/claims?after=" + page["next"], token)
+    assert len(page["items"]) == 500 and page["items"][0]["reason"] == text
+    assert [item["id"] for item in page["items"] + rest["items"]] == ids[::-1]
+
+
+def check_claim_races(admin, tokens):
+    """Has colleagues claim and withdraw a log at once, and then cancel the claim as it's approved."""
+    for vehicle in range(100, 200):
+        log_id = json.load(request("POST", "/logs", tokens[0], harsh_log(vehicle, 3)))["id"]
+        calls = [("POST", "/claims", who, claim(vehicle)) for who in tokens[1:4]]
+        place = vehicle % 4
+        calls.insert(place, ("DELETE", "/logs/" + log_id, tokens[0], None))
+        statuses, replies = at_once(*calls)
+        assert sorted(statuses) in ([201, 409, 422, 422], [204, 422, 422, 422]), statuses
+        if 204 in statuses:
+            continue
+
+        filed = replies[statuses.index(201)]
+        assert filed["counts"]["total"] == 3 and filed["id"] in replies[place]["error"]
+        path = "/claims/" + filed["id"]
+        statuses, _ = at_once(("POST", path + "/approve", admin, None), ("POST", path + "/cancel", tokens[0], None))
+        withdrawn = request("DELETE", "/logs/" + log_id, tokens[0], None).status
+        assert (*statuses, withdrawn) in [(200, 409, 409), (409, 200, 204)], (statuses, withdrawn)
 
 
 def check():
@@ -166,7 +249,11 @@ def check():
     [row] = exported(bo, "filter=to_gear%3D1")
     assert row["slip_ms"] == row["torque_phase_ms"] == str(longest_ms)
 
-    check_races(admin)
+    colleagues = new_colleagues(admin)
+    check_races(colleagues)
+    check_claim_races(admin, colleagues)
+    check_largest_claims(admin)
+    check_largest_page(admin)
 
 
 def wait_until_up():
