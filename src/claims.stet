@@ -2,7 +2,7 @@
 // maker's staff decide them.
 import error
 import json { Json }
-import sql { Row }
+import sql { OneOwner, Row }
 import server/db { Page, Tx }
 import server/http { Created, Request, Staff }
 import server/owned
@@ -10,7 +10,7 @@ import server/row
 import server/row_ids { Id }
 import server/sheets
 import server/verbs { Verbs }
-import ./access { ClaimReader, Claims, Technician }
+import ./access { ClaimReader, ClaimedShifts, Claims, Technician }
 import ./dealers
 import ./shift_log { Vin }
 import ./verdicts { Entry }
@@ -65,6 +65,38 @@ data NewClaim is Json { vin: Vin, repair_order: RepairOrder, complaint: Statemen
 const max_shifts = 10_000
 
 fn file(technician: Technician, edit tx: Tx, new: NewClaim) -> Created<Claim> {
+  // It only saves a claim that counts the shifts it has just found, which are 1 to 10,000.
+  claim before add_claim(_, _, _, counts) {
+    any Tx.all<Entry>(_, _) returned found {
+      1 <= found.size <= 10_000
+        and counts.total == found.size
+        and counts.flare == found.count(shift => shift.verdict == :flare)
+        and counts.tie_up == found.count(shift => shift.verdict == :tie_up)
+        and counts.harsh == found.count(shift => shift.verdict == :harsh)
+    }
+  }
+
+  // It only succeeds if the database says that it held and copied every one of them for this claim.
+  claim if succeeds {
+    any Tx.all<Entry>(_, _) returned found {
+      any Technician.hold_shifts(_, _, id, vin, times) returned held {
+        id == result.value.id
+          and vin == new.vin
+          and times == found.map(shift => shift.engaged_at)
+          and held == found.size
+      }
+    }
+  }
+
+  claim if succeeds {
+    any Tx.all<Entry>(_, _) returned found {
+      any Tx.insert_all<ClaimedShifts, OneOwner, Entry>(_, _, sheet, _) returned copied {
+        sheet == found.map(shift => Entry { ..shift, claim_id: result.value.id.value })
+          and copied == found.size
+      }
+    }
+  }
+
   shifts = tx.all<Entry>("""
     select * from {verdicts.filtered(technician, new.filter else "")}
     where vin = {new.vin} and verdict <> 'normal' and claim_id is null
