@@ -2,7 +2,8 @@
 
 An HTTP service that labels logged transmission shifts as flare, tie-up, harsh or normal. The maker's
 staff store each gear pair's bounds, and add dealers and their technicians. Technicians upload logs,
-and then list, count and export their own dealer's verdicts. NOTES.md lists the rules.
+list, count and export their own dealer's verdicts, and file warranty claims, which staff decide.
+NOTES.md lists the rules.
 
 ## Running it
 It needs Postgres 14 or later, and creates its own tables. `stet build` writes tmp/main to try, and
@@ -42,6 +43,15 @@ As that technician, upload a shift that slips for 80 ms, which is a flare, and t
     curl -s -G $url/shifts.csv --oauth2-bearer $ann \
       --data-urlencode "filter=verdict != 'normal' and date >= 2027-01-01"
 
+Claim that flare under warranty. Then, as staff, find the claim, check its sheet and approve it:
+
+    claim=$(curl -s $url/claims --oauth2-bearer $ann --json '{
+      "vin": "1HGCM82633A004352", "repair_order": "RO-1",
+      "complaint": "Slips from first to second", "filter": "date = 2027-01-05"}' | field id)
+    curl -s "$url/claims?status=open" --oauth2-bearer $admin
+    curl -s $url/claims/$claim/shifts.csv --oauth2-bearer $admin
+    curl -s -X POST $url/claims/$claim/approve --oauth2-bearer $admin
+
 If `GET /gear-pairs` shows a downshift with an `old_gear`, an earlier release stored it. Logs that
 have that shift get 422 until staff set it again. Stop such a release's servers before you start this
 one, since they would misjudge downshifts. They won't start again on its database. The first
@@ -75,12 +85,19 @@ The verdict is the first of these that applies:
 | Signed in | `POST /logout` | Ends this session |
 | | `POST /password` | Takes `old_password` and `new_password`, and returns a new `token` |
 | | `GET /gear-pairs` | Lists the ratios and bounds |
+| | `GET /claims` | Lists claims, newest first, 500 at most to a page |
+| | `GET /claims/:id` | Gives a claim |
+| | `GET /claims/:id/shifts.csv` | Gives its shifts as they were when it was filed, oldest first |
 | Staff | `PUT /gear-pairs/:from/:to` | Sets a pair's `bounds`, and an upshift's `old_gear` or a downshift's `new_gear` |
 | | `POST`, `GET /dealers` | Adds or lists dealers |
 | | `POST`, `GET /dealers/:id/technicians` | Adds or lists a dealer's technicians |
 | | `DELETE /dealers/:id/technicians/:id` | Removes a technician |
-| Technician | `POST /logs` | Saves a log of up to 10 MiB, and returns its `id` and `verdicts` |
-| | `DELETE /logs/:id` | Withdraws a log and its verdicts |
+| | `POST /claims/:id/approve` | Approves an open claim |
+| | `POST /claims/:id/reject` | Rejects an open claim, for a `reason` |
+| Technician | `POST /claims` | Files a claim |
+| | `POST /claims/:id/cancel` | Cancels an open claim |
+| | `POST /logs` | Saves a log of up to 10 MiB, and returns its `id` and `verdicts` |
+| | `DELETE /logs/:id` | Withdraws a log and its verdicts, unless a claim holds one |
 | | `GET /shifts` | Lists verdicts, newest first, 500 at most to a page |
 | | `GET /shifts/counts` | Counts each verdict |
 | | `GET /shifts.csv` | Exports up to 100,000 verdicts |
@@ -101,15 +118,38 @@ first reply, or 409 if its log has been withdrawn.
 Each copy of the server runs three of an account's requests at a time. The others wait their turn,
 and get 429 after 20 seconds. Signing out and changing a password never wait for one.
 
+## Warranty claims
+A filing has a `vin`, a `repair_order` of up to 40 characters, a `complaint` of up to 2,000, and may
+have a `filter` like those above. The claim takes each of the dealer's shifts for that vehicle that
+matches the filter, isn't normal and isn't held. With none, it gets 422 `nothing_to_claim`, and with
+over 10,000 it gets 422 `too_many_rows`. An `idempotency-key` repeats the first reply.
+
+A claim shows those three texts, its `id`, `dealer`, `status`, `filed_by` and `filed_at`, and `counts`
+of its shifts. It's `open` until it's `approved`, `rejected` or `cancelled`, and then also shows
+`closed_by`, `closed_at` and a rejection's `reason`, of up to 2,000 characters. Closing it again gets
+409 `closed`.
+
+An open or approved claim **holds** its shifts. Each has its `claim_id` in `/shifts` and the export, so
+`claim_id = null` finds the others. Withdrawing a held shift's log gets 409 `claimed`, which names
+the claim. A rejection or a cancellation frees the shifts, and the claim keeps its sheet.
+
+Staff read every dealer's claims. A technician reads their own dealer's, and gets 404 for another's.
+The list takes `status`, `vin`, `limit` and `after`. Anything else, or an impossible value, gets 400.
+
 ## Limits
 - There's one set of ratios and bounds for the whole network, and so one model of transmission.
 - A shift can slip for as long as its samples last. So it's still a flare if they begin while the input
   shaft is slowing from the last upshift, or end while it speeds up for the next downshift, or cover a
   shift that isn't in the log.
-- A withdrawal leaves no record but the server's log. Any technician can erase verdicts that are
-  already in a claim, and upload other samples for the same shifts.
-- No route shows staff a verdict. But they choose a new technician's first password, so they could add
-  an account for themselves at any dealer.
+- A withdrawal leaves no record but the server's log and any claim's sheet. Any technician can erase
+  verdicts that no claim holds, and upload other samples for the same shifts.
+- A claim holds saved shifts, and not what happened in the vehicle. So a copy that's uploaded with
+  another time, or by another dealer, can be claimed too. So can a shift from a sheet that was exported
+  before the service kept claims.
+- Claims are written one at a time across the network, and the largest takes about half a second. If
+  the database is so busy that one takes several seconds, it can get 503, and nothing of it is saved.
+- No route shows staff a verdict that was never claimed. But they choose a new technician's first
+  password, so they could add an account for themselves at any dealer.
 
 ## What's proved, and what isn't
 **Proved,** for every log that has been read and any bounds:
@@ -134,38 +174,50 @@ and get 429 after 20 seconds. Signing out and changing a password never wait for
 - An upload only saves shifts after the database has taken a row for their log, and under that row.
 - A caller is only let in as a technician after the library has looked up their own account among a
   dealer's technicians, and found it. That they then get that dealer's rows is only tested.
+- A filing only succeeds if the database says that it held, and copied to the new claim's sheet, every
+  shift that the filing found. Those are 1 to 10,000, and the counts that it passes on to be saved
+  are theirs. Finding the right shifts is only tested.
 
 The proofs stop at the calls of the database library. They don't see what a statement reads or
 writes, or that a refused upload is rolled back, and they don't say that a valid upload succeeds.
 Nor do they say that the definition of slip suits a real gearbox: see the limits above.
 
 **Checked by the compiler,** for any route that's added later too:
-- Logs and shifts are only reached through a technician's three methods in src/access.stet, which
+- Logs and shifts are only reached through a technician's four methods in src/access.stet, which
   add their dealer's condition, and through the library's check that a repeated upload's log still
   exists. src/main.stet lists every function that may open a table there, and package.stet rules out
   unchecked SQL.
-- Only an upload writes to the shifts, and only an upload or a withdrawal writes to the logs. The
-  database deletes a withdrawn log's shifts.
+- Only an upload adds shifts, only a filing holds them, and only an upload or a withdrawal writes to
+  the logs. The database deletes a withdrawn log's shifts, and frees a rejected or cancelled claim's.
+- Only a filing writes to a sheet, and only a filing or a closing writes to the claims.
 
 **Checked at run time:**
 - Each log's ranges, the order of its clutch times and samples, and their gaps, as it's read.
 - The database refuses a verdict that doesn't follow from the durations and bounds in its row, any
-  update of a saved shift, a negative duration, and a dealer's second verdict for the same VIN and
-  microsecond. It doesn't count a log's shifts, so another program could add or delete one.
+  update of a saved shift but for its hold, a negative duration, and a dealer's second verdict for the
+  same VIN and microsecond. It doesn't count a log's shifts, so another program could add or delete one.
 - The database refuses a log whose clutch times overlap those of another for the same dealer and VIN,
   even if they're sent at once. That a log's row has its shifts' times is only tested.
+- A shift has room for one claim's id. The database refuses to replace that with another, to delete a
+  held shift, or to let a claim hold one unless it's open or approved and the same dealer's.
+- The database refuses any change to a claim but its one closing, any change to a sheet's row, and the
+  deletion of either. Another program could still add a row to a sheet, or clear a shift's hold.
 
 **Only tested:**
-- No dealer sees or changes another's shifts. src/access.tests tries each route as another dealer and
-  as a removed technician. src/privacy.tests runs the server with and without one dealer's upload or
-  withdrawal, and expects everyone else to be sent the same bytes, including counts, a page's `next`,
-  refusals and repeats of an `idempotency-key`. How long a reply takes isn't compared, and it can
-  depend on other dealers' data.
+- No dealer sees or changes another's shifts or claims. src/access.tests tries each route as another
+  dealer and as a removed technician. src/privacy.tests runs the server with and without one dealer's
+  upload, withdrawal or claim, and expects everyone else to be sent the same bytes, including counts, a
+  page's `next`, refusals and repeats of an `idempotency-key`. Staff are only meant to see the claim.
+  How long a reply takes isn't compared, and it can depend on other dealers' data.
 - Storing and loading the bounds, accepting a valid log, reading its verdicts and dates back, and
   withdrawing it. src/model.tests compares those with a plain model, on generated actions.
-- Upgrading keeps the saved verdicts and gear pairs, and new logs can't overlap the old ones.
+- Which shifts a claim takes, its sheet, its closing and the list of claims. src/model.tests compares
+  those too. Filings, closings and withdrawals that come at once are simulated in src/claims.tests, and
+  raced on the built server in test/largest.py.
+- Upgrading keeps the saved verdicts and gear pairs, new logs can't overlap the old ones, and old
+  shifts can be claimed.
 - A log is saved whole or not at all through crashes and lost replies, and once if it's sent several
-  times at once. Nobody reads part of one.
+  times at once. Nobody reads part of one. A claim is saved whole or not at all too.
 - Filters, sorting, pages and counts, and that an export matches its list. src/searches.tests tries
   generated searches on every field, and test/largest.py compares the two on 10,000 shifts.
 - Refusing a mistaken search, and no other, on generated filters and parameters.

@@ -47,9 +47,10 @@ data Claim is Json, Row {
   reason: Text?,
 }
 
-// Postgres takes large claims that are written at once to conflict, even if they're different
-// dealers'. In turns, the losers find that out before they've done the work. Otherwise their tries
-// are too slow for the library to queue, and some dealers get 503. No rule depends on this lock.
+// Postgres sees a conflict between large claims that are written at once, even by different
+// dealers. If they take turns, those that have to run again find that out before doing the work.
+// Otherwise their tries are too slow for the library to queue, and some get 503. Holds don't rely
+// on this lock.
 fn wait_to_write(edit tx: Tx) {
   _ = tx.one<Text>("select pg_advisory_xact_lock(hashtextextended('claims', 0))::text")
 }
