@@ -81,13 +81,17 @@ fn Condition.written(self, all: [Listed]) -> Text {
 
 fn Condition.passes(self, row: Listed, all: [Listed]) -> Bool {
   (own, other) = (@field.key(row), @field.key(all[@like]))
-  has_null = own == "null" or other == "null"
   match @comparison {
     :equal => own == other
     :differs => own != other
-    :below => own < other and not has_null
-    :at_least => own >= other and not has_null
+    :below => own < other and own != "null"
+    :at_least => own >= other and own != "null"
   }
+}
+
+// The filter language only has null after `=` or `!=`.
+fn Condition.is_refused(self, all: [Listed]) -> Bool {
+  @comparison is :below | :at_least and @field.literal(all[@like]) == "null"
 }
 
 type Filter = nothing | one(Condition) | both(Condition, Condition) | either(Condition, Condition)
@@ -107,6 +111,14 @@ fn Filter.passes(self, row: Listed, all: [Listed]) -> Bool {
     :one(a) => a.passes(row, all)
     :both(a, b) => a.passes(row, all) and b.passes(row, all)
     :either(a, b) => a.passes(row, all) or b.passes(row, all)
+  }
+}
+
+fn Filter.is_refused(self, all: [Listed]) -> Bool {
+  match self {
+    :nothing => false
+    :one(a) => a.is_refused(all)
+    :both(a, b) | :either(a, b) => a.is_refused(all) or b.is_refused(all)
   }
 }
 
@@ -134,6 +146,11 @@ fn read_pages(client: TestClient, query: Str) -> List<Listed> {
 fn check_search(client: TestClient, search: Search, all: [Listed]) {
   sort = search.sort.map(key => "{if key.is_descending { "-" } else { "" }}{key.field.name}")
   query = "filter={search.filter.written(all).percent_encode()}&sort={sort.join(",")}"
+  if search.filter.is_refused(all) {
+    for path in search_paths { expect client.get("{path}?{query}").status() == 400 }
+    return
+  }
+
   listed = read_pages(client, "{query}&limit={search.page_size}")
   expected = all.filter(row => search.filter.passes(row, all))
   expect listed.size == expected.size and expected.all(row => listed.has(row))
@@ -210,6 +227,19 @@ test "each field can be filtered by, and sorted either way across pages" {
           Search { filter, sort: [SortKey { field, is_descending }], page_size: 5 },
           all,
         )
+      }
+    }
+  })
+}
+
+test "a claim_id can be compared in each way, with a held shift's or with null" {
+  with_shifts((ann, all) => {
+    for is_held in [true, false] {
+      like =
+        all.find_where(row => (row.claim_id is not none) == is_held) else panic("there are both")
+      for comparison in Comparison.all {
+        filter = Filter.one(Condition { field: :claim_id, comparison, like })
+        check_search(ann, Search { filter, sort: [], page_size: 30 }, all)
       }
     }
   })
