@@ -1,7 +1,10 @@
 # Notes
 
 ## Open questions about the spec
-None.
+- Should a technician's `earlier_claims` count other dealers' claims? Its ticket counts every claim for
+  the VIN, but that would tell a dealer that the vehicle was claimed for elsewhere, which rule 1
+  forbids. So a technician's number counts their own dealer's claims, and staff's counts every
+  dealer's. The two differ for a vehicle that several dealers have claimed for.
 
 ## Rules that must always hold
 1. No dealer ever sees another dealer's vehicles, in a list, a count or an export. No reply to a
@@ -23,6 +26,8 @@ None.
 13. A claim's sheet never changes after it's filed, even when its logs are withdrawn. A closed claim
     never changes at all, and no claim is deleted.
 14. Staff never see a shift that was never claimed.
+15. A claim's `earlier_claims` never counts the claim itself, a later claim or another vehicle's.
+16. Nothing that happens after a claim is filed changes its `earlier_claims`.
 
 ## Other rules
 - A gear pair that's sent with the wrong one of `old_gear` and `new_gear`, both or neither gets 400.
@@ -60,3 +65,8 @@ None.
 - A rejection that lacks its reason gets 400, even if the claim is closed or doesn't exist.
 - A repeat of a filing's `idempotency-key` shows the claim as it was filed, even once it's closed.
 - On `GET /claims`, an empty `status` or `vin` is an impossible value, and gets 400.
+- For claims that were saved before `earlier_claims` was, `filed_at` and `closed_at` say what came
+  first. Of two that were filed in the same microsecond, the one that's listed first counts the other.
+  A claim that was cancelled in the microsecond of another's filing still counts.
+- A repeat of an `idempotency-key` that was first answered before that upgrade gets that first reply,
+  which has no `earlier_claims`. Keys last a day.
