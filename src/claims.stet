@@ -42,6 +42,7 @@ data Claim is Json, Row {
   filed_by: Text,
   filed_at: Moment,
   counts: Counts,
+  earlier_claims: Int,
   closed_by: Text?,
   closed_at: Moment?,
   reason: Text?,
@@ -50,7 +51,8 @@ data Claim is Json, Row {
 // Postgres sees a conflict between large claims that are written at once, even by different
 // dealers. If they take turns, those that have to run again find that out before doing the work.
 // Otherwise their tries are too slow for the library to queue, and some get 503. Holds don't rely
-// on this lock.
+// on this lock, but `filed_turn` and `closed_turn` do. It's kept until the commit, so the numbers
+// that are drawn under it are committed in order.
 fn wait_to_write(edit tx: Tx) {
   _ = tx.one<Text>("select pg_advisory_xact_lock(hashtextextended('claims', 0))::text")
 }
@@ -145,14 +147,20 @@ fn count(shifts: [Entry]) -> Counts {
   }
 }
 
+// If a colleague has just filed for the same vehicle, the count misses that, and so this
+// transaction is run again.
 fn add_claim(technician: Technician, edit tx: Tx, new: NewClaim, counts: Counts) -> Claim {
   filed_by = dealers.callers_name(edit tx)
   row.required(tx.execute_one<Claim>("""
     insert into {technician.writable_claims()}
-      (dealer, vin, repair_order, complaint, filed_by, filed_at, flare, tie_up, harsh, total)
+      (dealer, vin, repair_order, complaint, filed_by, filed_at, flare, tie_up, harsh, total,
+        earlier_claims, filed_turn)
     values ((select name from {technician.own_dealer()}), {new.vin}, {new.repair_order},
       {new.complaint}, {filed_by}, now(),
-      {counts.flare}, {counts.tie_up}, {counts.harsh}, {counts.total})
+      {counts.flare}, {counts.tie_up}, {counts.harsh}, {counts.total},
+      (select count(*) from {technician.writable_claims().read_only()}
+        where vin = {new.vin} and status <> 'cancelled'),
+      nextval('claim_turn'))
     returning *
     """))
 }
@@ -189,7 +197,8 @@ fn close<W: sql.Ownership>(
   closed_by = dealers.callers_name(edit tx)
   row.required(tx.execute_one<Claim>("""
     update {claims}
-    set status = {status}, closed_by = {closed_by}, closed_at = now(), reason = {reason}
+    set status = {status}, closed_by = {closed_by}, closed_at = now(), reason = {reason},
+      closed_turn = nextval('claim_turn')
     where id = {id} returning *
     """))
 }

@@ -12,7 +12,7 @@ import ./uploads { log_of, sedan, upshift, with_bounds }
 
 with scenarios
 
-const van: Str = "2FMDK3GC4BBA00001"
+pub const van: Str = "2FMDK3GC4BBA00001"
 
 // Ann and Amy work for North Motors, and Sam for South Motors. The logs are North's.
 data Network {
@@ -68,9 +68,9 @@ fn total(client: TestClient, filter: Str) -> Int {
   client.get("/shifts/counts?filter={filter.percent_encode()}").int_at("total")
 }
 
-fn path_of(filed: Reply) -> Text { "/claims/{filed.text_at("id")}" }
+pub fn path_of(filed: Reply) -> Text { "/claims/{filed.text_at("id")}" }
 
-fn sheet_of(client: TestClient, filed: Reply) -> Text {
+pub fn sheet_of(client: TestClient, filed: Reply) -> Text {
   sheet = client.get("{path_of(filed)}/shifts.csv")
   expect sheet.status() == 200
   sheet.body
@@ -100,6 +100,7 @@ test "a claim takes the vehicle's matching shifts that aren't normal, and holds 
           "counts",
           json.object().put("flare", 1).put("tie_up", 1).put("harsh", 1).put("total", 3),
         )
+        .put("earlier_claims", 0)
         .finish()
     expect is_just_now(filed.text_at("filed_at"))
     expect ["claim_id = '{id}'", "claim_id = null", ""].map(filter => total(ann, filter))

@@ -233,5 +233,55 @@ pub Migrations is db.Schema {
     ),
     db_rules.drop("verdict_is_final"),
     db_rules.on_delete("held_shift_stays", "shift", "old.claim_id is null"),
+    // The next step has to fill in the saved claims, and the one after it puts this rule back.
+    db_rules.drop("claim_only_closes"),
+    // `earlier_claims` counts the same dealer's. The turns number the whole network's filings and
+    // closings in the order that they were committed, which their times needn't be. For the claims
+    // that are already saved, those times are all that there is. An older build can neither file
+    // nor close a claim without these columns, so it mustn't start.
+    db.step(
+      "add_earlier_claims",
+      """
+        create sequence claim_turn;
+        alter table claim add column earlier_claims integer check (earlier_claims >= 0),
+          add column filed_turn bigint, add column closed_turn bigint;
+        with event as (
+          select id, dealer_id, vin, filed_at as at, false as is_closing, 1 as change from claim
+          union all
+          select id, dealer_id, vin, greatest(filed_at, closed_at), true,
+            case when status = 'cancelled' then -1 else 0 end
+          from claim where status <> 'open'),
+        numbered as (
+          select id, is_closing, row_number() over (order by at, is_closing, id) as turn,
+            sum(change) over (partition by dealer_id, vin order by at, is_closing, id) - change
+              as earlier
+          from event)
+        update claim set earlier_claims = saved.earlier, filed_turn = saved.filed_turn,
+          closed_turn = saved.closed_turn
+        from (
+          select id, min(earlier) filter (where not is_closing) as earlier, min(turn) as filed_turn,
+            min(turn) filter (where is_closing) as closed_turn
+          from numbered group by id) saved
+        where saved.id = claim.id;
+        select setval('claim_turn', max(coalesce(closed_turn, filed_turn))) from claim;
+        alter table claim alter column earlier_claims set not null,
+          alter column filed_turn set not null,
+          add constraint closing_has_turn
+            check ((closed_turn is null) = (status = 'open') and closed_turn > filed_turn)
+        """,
+    ).block_rollback(),
+    db_rules.on_update(
+      "claim_only_closes_and_keeps_its_count",
+      "claim",
+      """
+        old.status = 'open' and new.status <> 'open'
+          and (new.id, new.dealer_id, new.dealer, new.vin, new.repair_order, new.complaint,
+            new.filed_by, new.filed_at, new.flare, new.tie_up, new.harsh,
+            new.earlier_claims, new.filed_turn)
+          = (old.id, old.dealer_id, old.dealer, old.vin, old.repair_order, old.complaint,
+            old.filed_by, old.filed_at, old.flare, old.tie_up, old.harsh,
+            old.earlier_claims, old.filed_turn)
+        """,
+    ),
   ]
 }

@@ -137,8 +137,9 @@ fn add_claim() -> sql.Statement {
   """
     with added as (
       insert into claim (dealer_id, dealer, vin, repair_order, complaint, filed_by, filed_at,
-        flare, tie_up, harsh, total)
-      select id, name, {sedan}, 'RO-1', 'Slips', 'ann', now(), 1, 0, 0, 1 from dealer returning id),
+        flare, tie_up, harsh, total, earlier_claims, filed_turn)
+      select id, name, {sedan}, 'RO-1', 'Slips', 'ann', now(), 1, 0, 0, 1, 0, nextval('claim_turn')
+      from dealer returning id),
     held as (update shift set claim_id = (select id from added) where verdict <> 'normal')
     insert into claimed_shift (dealer_id, claim_id, log_id, vin, date, engaged_at, from_gear,
       to_gear, slip_ms, torque_phase_ms, verdict, ratio, tolerance_rpm,
@@ -152,7 +153,17 @@ fn add_claim() -> sql.Statement {
 
 fn close_claims(status: Str) -> sql.Statement {
   reason: Text? = if status == "rejected" { "No road test" } else { none }
-  "update claim set status = {status}, closed_by = 'bo', closed_at = now(), reason = {reason}"
+  """
+    update claim set status = {status}, closed_by = 'bo', closed_at = now(), reason = {reason},
+      closed_turn = nextval('claim_turn')
+    """
+}
+
+fn approve_with(change: sql.Fragment<()>) -> sql.Statement {
+  """
+    update claim set status = 'approved', closed_by = 'bo', closed_at = now(),
+      closed_turn = nextval('claim_turn'), {change}
+    """
 }
 
 // Runs a scene in which an open claim holds a log's flare, and not its normal shift.
@@ -189,9 +200,12 @@ test "the database lets nobody claim or withdraw a shift while an open or approv
 test "the database lets a claim be closed once, and never changed in another way or deleted" {
   with_claim(_ => {
     expect is_refused_by("claim_only_closes", "update claim set status = 'open'")
+    expect is_refused_by("claim_only_closes", approve_with("complaint = 'x'"))
+    expect is_refused_by("claim_only_closes", approve_with("earlier_claims = 1"))
+    expect is_refused_by("claim_only_closes", approve_with("filed_turn = 0"))
     expect is_refused_by(
-      "claim_only_closes",
-      "update claim set status = 'approved', closed_by = 'bo', closed_at = now(), complaint = 'x'",
+      "closing_has_turn",
+      "update claim set status = 'approved', closed_by = 'bo', closed_at = now()",
     )
     expect is_refused_by("claim_check", "update claim set status = 'approved'")
     expect is_refused_by("sheet_is_final", "update claimed_shift set slip_ms = 100")

@@ -1,12 +1,14 @@
 // Starts the server on a database that an earlier release wrote, with rows that it would now
 // refuse.
+import json
 import sql
 import server/scenarios { TestClient }
 import server/test_db
 import ./accounts { admin, signed_in }
-import ./claims { claim_of }
+import ./claims { Closing, claim_of, van }
 import ./database
 import ./dealers { hire }
+import ./earlier_claims { file_day, listed, shown, upload_flare }
 import ./gear_pairs { calibration }
 import ./main
 import ./uploads { log_of, racing_downshift, sedan, upshift }
@@ -106,5 +108,83 @@ test "a shift that an earlier release saved can be claimed, and is then held" {
     held = ann.get("/shifts?filter=claim_id!%3Dnull")
     expect held.int_at("items.0.torque_phase_ms") == 2_592_000_000
     expect ann.delete("/logs/{held.text_at("items.0.log_id")}").text_at("code") == "claimed"
+  })
+}
+
+// ## Claims from before `earlier_claims`
+
+// The times are minutes after 09:00. North's claims for the sedan are, in order: one that was
+// cancelled at once, one that was cancelled after the next was filed, and one that was approved.
+// The van's first two were filed at the same time, and its third just as the first was cancelled.
+// The clock had gone back when that third was cancelled.
+const old_claims: [Sql] = [
+  """
+    insert into gear_pair values (1, 2, 2.5, 50, 50, 80, 250, false);
+    insert into dealer (name) values ('North'), ('South');
+    insert into claim (id, dealer_id, dealer, vin, repair_order, complaint, status, filed_by,
+      filed_at, flare, tie_up, harsh, total, closed_by, closed_at, reason)
+    select ('00000000-0000-4000-8000-00000000000' || number)::uuid, dealer.id, name, vin,
+      'RO-' || number, 'Slips', status, 'al',
+      '2027-01-07T09:00:00Z'::timestamptz + filed * interval '1 minute', 1, 0, 0, 1,
+      case when status <> 'open' then 'bo' end,
+      '2027-01-07T09:00:00Z'::timestamptz + closed * interval '1 minute',
+      case when status = 'rejected' then 'No road test' end
+    from dealer join (values
+      (3, 'North', '1HGCM82633A004352', 'cancelled', 10, 11),
+      (2, 'North', '1HGCM82633A004352', 'cancelled', 12, 14),
+      (1, 'North', '1HGCM82633A004352', 'approved', 13, 15),
+      (4, 'North', '2FMDK3GC4BBA00001', 'cancelled', 1, 3),
+      (5, 'North', '2FMDK3GC4BBA00001', 'rejected', 1, 2),
+      (6, 'North', '2FMDK3GC4BBA00001', 'cancelled', 3, 0),
+      (7, 'South', '2FMDK3GC4BBA00001', 'open', 4, null),
+      (8, 'North', '2FMDK3GC4BBA00001', 'open', 5, null)
+    ) saved (number, name, vin, status, filed, closed) using (name)
+    """,
+]
+
+// The scene gets a technician of North, and one of South.
+fn with_old_claims(scene: fn(TestClient, TestClient)) {
+  old_steps = database.Migrations.steps[..24]
+  test_db.run(main.main, old_steps, settings: main.admin_settings, inserts: old_claims, () => {
+    dealers = admin().get("/dealers")
+    for i, name in ["ann", "sam"] {
+      expect hire("/dealers/{dealers.text_at("items.{i}.id")}/technicians", name).status() == 201
+    }
+
+    scene(signed_in("ann"), signed_in("sam"))
+  })
+}
+
+test "a saved claim shows the count that it would have had, and its other fields as they were" {
+  with_old_claims((ann, _) => {
+    for client in [ann, admin()] { expect listed(client, "vin={sedan}") == [1, 0, 0] }
+    expect ann.get("/claims").json_at("items.0")
+      == json.object()
+        .put("id", "00000000-0000-4000-8000-000000000001")
+        .put("dealer", "North")
+        .put("vin", sedan)
+        .put("repair_order", "RO-1")
+        .put("complaint", "Slips")
+        .put("status", "approved")
+        .put("filed_by", "al")
+        .put("filed_at", "2027-01-07T09:13:00.000Z")
+        .object(
+          "counts",
+          json.object().put("flare", 1).put("tie_up", 0).put("harsh", 0).put("total", 1),
+        )
+        .put("earlier_claims", 1)
+        .put("closed_by", "bo")
+        .put("closed_at", "2027-01-07T09:15:00.000Z")
+        .finish()
+
+    _ = upload_flare(ann, 7)
+    expect shown(file_day(ann, 7)) == 1
+  })
+}
+
+test "saved claims are counted by dealer, even if their times tie, and can still be closed" {
+  with_old_claims((ann, sam) => {
+    expect listed(ann, "vin={van}") == [1, 2, 1, 0] and listed(sam) == [0]
+    expect shown(Closing.cancel.send(sam, "00000000-0000-4000-8000-000000000007")) == 0
   })
 }

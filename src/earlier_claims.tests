@@ -1,0 +1,130 @@
+// How often a claim's vehicle was claimed for before.
+import json
+import tasks
+import server/scenarios { Reply, TestClient }
+import ./accounts { admin, signed_in }
+import ./claims { Closing, claim_of, path_of, sheet_of, van }
+import ./dealers { hire, new_dealer }
+import ./uploads { log_of, sedan, upshift, with_bounds }
+
+with scenarios
+
+// Uploads a flare on that day of January, and returns its log's path.
+pub fn upload_flare(client: TestClient, day: Int, vin: Str = sedan) -> Text {
+  log = log_of([upshift(1, 80)], vin, "2027-01-{day.zero_pad(2)}T09:30:00Z")
+  "/logs/{client.post("/logs", log).text_at("id")}"
+}
+
+pub fn file_day(client: TestClient, day: Int, vin: Str = sedan) -> Reply {
+  client.post("/claims", claim_of("date = 2027-01-{day.zero_pad(2)}", vin))
+}
+
+pub fn shown(reply: Reply) -> Int { reply.int_at("earlier_claims") }
+
+// Returns what the claims show on all of the list's pages.
+pub fn listed(client: TestClient, query: Str = "") -> List<Int> {
+  var page = client.get("/claims?{query}"), counts = List<Int>()
+  loop {
+    counts += List.filled_by(
+      page.int_at("items.size"),
+      i => page.int_at("items.{i}.earlier_claims"),
+    )
+    next = json.parse(page.body).at("next").opt_text() else return counts
+    page = client.get("/claims?{query}&after={next}")
+  }
+}
+
+fn close(client: TestClient, closing: Closing, filed: Reply) -> Reply {
+  closed = closing.send(client, filed.text_at("id"))
+  expect closed.status() == 200
+  closed
+}
+
+data North { ann: TestClient, amy: TestClient, staff: TestClient, first_log: Text }
+
+// North Motors has a flare of the sedan on each day from the 4th to the 7th, and one of the van.
+fn with_north(scene: fn(North)) {
+  with_bounds(() => {
+    north = new_dealer("North Motors")
+    _ = (hire(north, "ann"), hire(north, "amy"))
+    ann = signed_in("ann")
+    logs = [4, 5, 6, 7].map(day => upload_flare(ann, day))
+    _ = upload_flare(ann, 4, van)
+    scene(North { ann, amy: signed_in("amy"), staff: admin(), first_log: logs[0] })
+  })
+}
+
+test "each claim counts those before it, when it's filed, read or listed" {
+  with_north(north => {
+    filed = [4, 5, 6].map(day => file_day(north.ann, day))
+    expect filed.map(reply => shown(reply)) == [0, 1, 2]
+    for client in [north.ann, north.amy, north.staff] {
+      expect filed.map(reply => shown(client.get(path_of(reply)))) == [0, 1, 2]
+      expect listed(client) == [2, 1, 0] and listed(client, "limit=1") == [2, 1, 0]
+    }
+  })
+}
+
+test "another vehicle's claims don't count" {
+  with_north(north => {
+    _ = (file_day(north.ann, 4), file_day(north.ann, 5))
+    expect shown(file_day(north.ann, 4, van)) == 0
+    expect shown(file_day(north.ann, 6)) == 2
+  })
+}
+
+test "approved and rejected claims count, even if the list leaves them out" {
+  with_north(north => {
+    (ann, staff) = (north.ann, north.staff)
+    _ = close(staff, :approve, file_day(ann, 4))
+    expect shown(close(staff, :reject, file_day(ann, 5))) == 1
+    again = file_day(ann, 5)
+    expect shown(again) == 2 and shown(close(staff, :approve, again)) == 2
+    for client in [ann, staff] { expect listed(client, "status=approved") == [2, 0] }
+  })
+}
+
+test "a claim that was already cancelled doesn't count" {
+  with_north(north => {
+    expect shown(close(north.amy, :cancel, file_day(north.ann, 4))) == 0
+    expect shown(file_day(north.ann, 4)) == 0
+    expect shown(file_day(north.ann, 5)) == 1
+  })
+}
+
+test "a claim that's only cancelled afterwards still counts" {
+  with_north(north => {
+    ann = north.ann
+    (first, second) = (file_day(ann, 4), file_day(ann, 5))
+    sheet = sheet_of(ann, second)
+    expect shown(second) == 1
+
+    _ = close(ann, :cancel, first)
+    expect ann.delete(north.first_log).status() == 204
+    expect shown(ann.get(path_of(second))) == 1 and sheet_of(ann, second) == sheet
+    expect shown(file_day(ann, 6)) == 1
+  })
+}
+
+test "neither the repeat of a key nor a refused filing counts" {
+  with_north(north => {
+    keyed = north.ann.with_header("idempotency-key", "k")
+    expect shown(file_day(keyed, 4)) == 0 and shown(file_day(keyed, 4)) == 0
+    refused = file_day(north.ann, 4)
+    expect refused.status() == 422 and refused.text_at("code") == "nothing_to_claim"
+    expect shown(file_day(north.ann, 5)) == 1
+  })
+}
+
+test "of two claims that colleagues file at once, one counts the other" {
+  with_north(north => {
+    senders = [north.ann, north.amy]
+    replies = simulate(only: [], () => tasks.map_index(2, i => file_day(senders[i], 4 + i)))
+    expect replies.map(reply => (reply.status(), shown(reply))).sorted() == [(201, 0), (201, 1)]
+    for reply in replies {
+      for client in [north.ann, north.staff] {
+        expect client.get(path_of(reply)).body == reply.body
+      }
+    }
+  })
+}
