@@ -48,6 +48,23 @@ data Claim is Json, Row {
   reason: Text?,
 }
 
+// A claim's row counts its own dealer's earlier claims. This adds those of any other dealers that
+// are among `claims`, so staff get the whole network's count, and a technician learns nothing of
+// it. Turns are committed in order, so nothing that comes after the filing can change the sum.
+fn shown(claims: sql.Rows<Claims>) -> sql.Rows<Claim> {
+  """
+    select id, dealer, vin, repair_order, complaint, status, filed_by, filed_at,
+      flare, tie_up, harsh, total, closed_by, closed_at, reason,
+      earlier_claims + (
+        select count(*) from {claims} other
+        where other.vin = this.vin and other.dealer_id <> this.dealer_id
+          and other.filed_turn < this.filed_turn
+          and (other.status <> 'cancelled' or other.closed_turn > this.filed_turn)
+      ) as earlier_claims
+    from {claims} this
+    """
+}
+
 // Postgres sees a conflict between large claims that are written at once, even by different
 // dealers. If they take turns, those that have to run again find that out before doing the work.
 // Otherwise their tries are too slow for the library to queue, and some get 503. Holds don't rely
@@ -195,12 +212,13 @@ fn close<W: sql.Ownership>(
 
   wait_to_write(edit tx)
   closed_by = dealers.callers_name(edit tx)
-  row.required(tx.execute_one<Claim>("""
+  tx.must_change("""
     update {claims}
     set status = {status}, closed_by = {closed_by}, closed_at = now(), reason = {reason},
       closed_turn = nextval('claim_turn')
-    where id = {id} returning *
-    """))
+    where id = {id}
+    """)
+  row.required(tx.find<Claim>(shown(claims.read_only()), id))
 }
 
 // ## Reading
@@ -216,7 +234,7 @@ fn list(
   paging: owned.Wanted<500>,
 ) -> Page<Claim> {
   verdicts.check_parameters(request, name => name is "status" | "vin" | "limit" | "after")
-  var claims = reader.claims()
+  var claims = shown(reader.claims())
   if narrowing.status is some(status) { claims = claims.where("status = {status}") }
   if narrowing.vin is some(vin) { claims = claims.where("vin = {vin}") }
 
@@ -226,7 +244,7 @@ fn list(
 
 // Another dealer's claim gets 404.
 fn show(reader: ClaimReader, edit tx: Tx, id: Id<Claims>) -> Claim {
-  error.found(tx.find<Claim>(reader.claims(), id))
+  error.found(tx.find<Claim>(shown(reader.claims()), id))
 }
 
 fn export_sheet(reader: ClaimReader, edit tx: Tx, id: Id<Claims>) -> http.Response {

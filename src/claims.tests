@@ -253,8 +253,9 @@ test "only its own dealer and staff can read a claim, and it doesn't hold anothe
 
     souths = sam.post("/claims", claim_of())
     expect souths.int_at("counts.total") == 3 and souths.text_at("dealer") == "South Motors"
-    for (owner, filed) in [(network.ann, norths), (sam, souths)] {
-      expect staff.get(path_of(filed)).body == filed.body
+    for (owner, filed, earlier) in [(network.ann, norths, 0), (sam, souths, 1)] {
+      expect staff.get(path_of(filed)).body
+        == filed.body.replace(`"earlier_claims":0`, "\"earlier_claims\":{earlier}")
       expect sheet_of(staff, filed) == sheet_of(owner, filed)
     }
 

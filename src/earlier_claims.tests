@@ -4,7 +4,7 @@ import tasks
 import server/scenarios { Reply, TestClient }
 import ./accounts { admin, signed_in }
 import ./claims { Closing, claim_of, path_of, sheet_of, van }
-import ./dealers { hire, new_dealer }
+import ./dealers { hire, new_dealer, technician }
 import ./uploads { log_of, sedan, upshift, with_bounds }
 
 with scenarios
@@ -126,5 +126,69 @@ test "of two claims that colleagues file at once, one counts the other" {
         expect client.get(path_of(reply)).body == reply.body
       }
     }
+  })
+}
+
+// ## A vehicle that visits several dealers
+
+// Returns a technician of another dealer, which has flares of the sedan on the 4th and the 5th.
+fn hire_sam() -> TestClient {
+  sam = technician("sam")
+  _ = (upload_flare(sam, 4), upload_flare(sam, 5))
+  sam
+}
+
+test "staff's count has every dealer's claims, and a technician's only their own dealer's" {
+  with_north(north => {
+    (ann, sam, staff) = (north.ann, hire_sam(), north.staff)
+    _ = (file_day(ann, 4, van), close(ann, :cancel, file_day(ann, 4)))
+    filed = [(ann, 4), (sam, 4), (ann, 5), (sam, 5)].map(((client, day)) => file_day(client, day))
+    expect filed.map(reply => shown(reply)) == [0, 0, 1, 1]
+
+    expect shown(close(ann, :cancel, filed[0])) == 0 and shown(close(sam, :cancel, filed[1])) == 0
+    expect shown(close(staff, :reject, filed[2])) == 2
+    expect shown(close(staff, :approve, filed[3])) == 3
+    expect filed.map(reply => shown(staff.get(path_of(reply)))) == [0, 1, 2, 3]
+    expect shown(sam.get(path_of(filed[3]))) == 1
+
+    expect shown(file_day(sam, 4)) == 1
+    expect listed(staff, "limit=1") == [2, 3, 2, 1, 0, 0, 0]
+    expect listed(staff, "status=approved") == [3]
+    expect listed(ann) == [1, 0, 0, 0] and listed(sam) == [1, 1, 0]
+  })
+}
+
+test "of claims that two dealers file at once, staff see each count one more, from the start" {
+  with_north(north => {
+    (senders, staff) = ([north.ann, north.amy, hire_sam()], north.staff)
+    filed = simulate(only: [], () => tasks.map_index(3, i => {
+      reply = file_day(senders[i], 4 + i % 2)
+      (reply, shown(staff.get(path_of(reply))))
+    }))
+
+    expect filed.map(((reply, _)) => shown(reply)) is [0, 1, 0] | [1, 0, 0]
+    expect filed.map(((_, for_staff)) => for_staff).sorted() == [0, 1, 2]
+    for (reply, for_staff) in filed { expect shown(staff.get(path_of(reply))) == for_staff }
+  })
+}
+
+test "cancellations that come with a filing may be counted or not, but that never changes" {
+  with_north(north => {
+    (ann, sam, staff) = (north.ann, hire_sam(), north.staff)
+    earlier = [(north.amy, file_day(ann, 4)), (sam, file_day(sam, 4))]
+    ((filed, for_staff), _) = simulate(
+      only: [],
+      () => tasks.all(
+        () => {
+          reply = file_day(ann, 5)
+          (reply, shown(staff.get(path_of(reply))))
+        },
+        () => tasks.map_index(2, i => close(earlier[i].0, :cancel, earlier[i].1)),
+      ),
+    )
+
+    expect (shown(filed), for_staff) is (0, 0) | (0, 1) | (1, 1) | (1, 2)
+    expect ann.get(path_of(filed)).body == filed.body
+    expect shown(staff.get(path_of(filed))) == for_staff
   })
 }

@@ -194,8 +194,27 @@ fn Wanted.passes(self, row: Listed) -> Bool {
   }
 }
 
-// `shown` is the last reply that filed or closed it.
-data Claimed { id: Text, dealer: Dealer, is_open: Bool, shown: Text, sheet: List<Listed> }
+// `shown` is the last reply that filed or closed it. `earlier` has the dealer of each claim that
+// it counts.
+data Claimed {
+  id: Text,
+  dealer: Dealer,
+  vehicle: Vehicle,
+  status: Text,
+  shown: Text,
+  sheet: List<Listed>,
+  earlier: List<Dealer>,
+}
+
+// What it shows to that dealer, or else to staff.
+fn Claimed.earlier_claims(self, reader: Dealer?) -> Int {
+  @earlier.count(dealer => reader is none or reader == dealer)
+}
+
+fn Claimed.shown_to(self, reader: Dealer?) -> Text {
+  last = json.parse(@shown).at("earlier_claims").int()
+  @shown.replace("\"earlier_claims\":{last}", "\"earlier_claims\":{@earlier_claims(reader)}")
+}
 
 // `clients` and `rows` have an item for each dealer. `log_ids` keeps those that were withdrawn.
 type Model {
@@ -283,7 +302,13 @@ fn Model.file(edit self, filing: Filing) {
     expect reply.int_at("counts.{verdict}") == sheet.count(row => row.verdict == verdict)
   }
 
-  @claims.push(Claimed { id, dealer, is_open: true, shown: reply.body, sheet })
+  vehicle = filing.vehicle
+  earlier = @claims
+    .filter(other => other.vehicle == vehicle and other.status != "cancelled")
+    .map(other => other.dealer)
+  claimed = Claimed { id, dealer, vehicle, status: "open", shown: reply.body, sheet, earlier }
+  expect reply.int_at("earlier_claims") == claimed.earlier_claims(dealer)
+  @claims.push(claimed)
   wait(1ms)  // so that the next is newer
 }
 
@@ -293,11 +318,14 @@ fn Model.close(edit self, closing: Closing, dealer: Dealer, nth: Few) {
   edit claimed = @claims[nth % @claims.size]
   reply = closing.send(if closing == :cancel { @clients[Int(dealer)] } else { @staff }, claimed.id)
   is_hidden = closing == :cancel and dealer != claimed.dealer
-  expect reply.status() == if is_hidden { 404 } else if claimed.is_open { 200 } else { 409 }
+  expect reply.status()
+    == if is_hidden { 404 } else if claimed.status == "open" { 200 } else { 409 }
   if reply.status() != 200 { return }
 
   expect reply.text_at("status") == closing.status
-  claimed.is_open = false
+  expect reply.int_at("earlier_claims")
+    == claimed.earlier_claims(if closing == :cancel { dealer } else { none })
+  claimed.status = closing.status
   claimed.shown = reply.body
   for edit row in @rows[Int(claimed.dealer)] {
     if closing != :approve and row.claim_id == claimed.id { row.claim_id = none }
@@ -336,14 +364,14 @@ fn Model.compare(self) {
       expect counts.int_at(verdict) == listed.count(row => row.verdict == verdict)
     }
 
-    expect_claims(client, @claims.filter(claimed => Int(claimed.dealer) == i))
+    expect_claims(client, Dealer.all[i], @claims.filter(claimed => Int(claimed.dealer) == i))
   }
 
-  expect_claims(@staff, @claims)
+  expect_claims(@staff, none, @claims)
 }
 
-fn expect_claims(client: TestClient, claims: [Claimed]) {
-  newest_first = claims.reversed().map(claimed => claimed.shown)
+fn expect_claims(client: TestClient, reader: Dealer?, claims: [Claimed]) {
+  newest_first = claims.reversed().map(claimed => claimed.shown_to(reader))
   expect client.get("/claims").json_at("items") == "[{newest_first.join(",")}]"
   for claimed in claims {
     sheet = client.get("/claims/{claimed.id}/shifts.csv").body

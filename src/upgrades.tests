@@ -186,5 +186,8 @@ test "saved claims are counted by dealer, even if their times tie, and can still
   with_old_claims((ann, sam) => {
     expect listed(ann, "vin={van}") == [1, 2, 1, 0] and listed(sam) == [0]
     expect shown(Closing.cancel.send(sam, "00000000-0000-4000-8000-000000000007")) == 0
+    _ = upload_flare(sam, 7, van)
+    expect shown(file_day(sam, 7, van)) == 0
+    expect listed(admin(), "vin={van}") == [2, 2, 1, 2, 1, 0]
   })
 }
