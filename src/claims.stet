@@ -42,27 +42,10 @@ data Claim is Json, Row {
   filed_by: Text,
   filed_at: Moment,
   counts: Counts,
-  earlier_claims: Int,
+  earlier_claims: Int,  // Its row only counts the same dealer's. See `add_other_dealers`.
   closed_by: Text?,
   closed_at: Moment?,
   reason: Text?,
-}
-
-// A claim's row counts its own dealer's earlier claims. This adds those of any other dealers that
-// are among `claims`, so staff get the whole network's count, and a technician learns nothing of
-// it. Turns are committed in order, so nothing that comes after the filing can change the sum.
-fn shown(claims: sql.Rows<Claims>) -> sql.Rows<Claim> {
-  """
-    select id, dealer, vin, repair_order, complaint, status, filed_by, filed_at,
-      flare, tie_up, harsh, total, closed_by, closed_at, reason,
-      earlier_claims + (
-        select count(*) from {claims} other
-        where other.vin = this.vin and other.dealer_id <> this.dealer_id
-          and other.filed_turn < this.filed_turn
-          and (other.status <> 'cancelled' or other.closed_turn > this.filed_turn)
-      ) as earlier_claims
-    from {claims} this
-    """
 }
 
 // Postgres sees a conflict between large claims that are written at once, even by different
@@ -185,13 +168,25 @@ fn add_claim(technician: Technician, edit tx: Tx, new: NewClaim, counts: Counts)
 // ## Closing
 
 fn approve(staff: Staff<Text>, edit tx: Tx, id: Id<Claims>) -> Claim {
-  close(access.claims_for_staff(staff), edit tx, id, :approved)
+  decide(staff, edit tx, id, :approved)
 }
 
 data Rejection is Json { reason: Statement }
 
 fn reject(staff: Staff<Text>, edit tx: Tx, id: Id<Claims>, rejection: Rejection) -> Claim {
-  close(access.claims_for_staff(staff), edit tx, id, :rejected, rejection.reason)
+  decide(staff, edit tx, id, :rejected, rejection.reason)
+}
+
+fn decide(
+  staff: Staff<Text>,
+  edit tx: Tx,
+  id: Id<Claims>,
+  status: Status,
+  reason: Str? = none,
+) -> Claim {
+  claims = access.claims_for_staff(staff)
+  closed = close(claims, edit tx, id, status, reason)
+  add_other_dealers(claims.read_only(), edit tx, [closed])[0]
 }
 
 fn cancel(technician: Technician, edit tx: Tx, id: Id<Claims>) -> Claim {
@@ -212,13 +207,12 @@ fn close<W: sql.Ownership>(
 
   wait_to_write(edit tx)
   closed_by = dealers.callers_name(edit tx)
-  tx.must_change("""
+  row.required(tx.execute_one<Claim>("""
     update {claims}
     set status = {status}, closed_by = {closed_by}, closed_at = now(), reason = {reason},
       closed_turn = nextval('claim_turn')
-    where id = {id}
-    """)
-  row.required(tx.find<Claim>(shown(claims.read_only()), id))
+    where id = {id} returning *
+    """))
 }
 
 // ## Reading
@@ -234,21 +228,23 @@ fn list(
   paging: owned.Wanted<500>,
 ) -> Page<Claim> {
   verdicts.check_parameters(request, name => name is "status" | "vin" | "limit" | "after")
-  var claims = shown(reader.claims())
+  var claims = reader.claims()
   if narrowing.status is some(status) { claims = claims.where("status = {status}") }
   if narrowing.vin is some(vin) { claims = claims.where("vin = {vin}") }
 
   // A page's `next` shows these keys. A serial number would tell how many claims others have filed.
-  tx.page<Claim>(claims, "filed_at desc, id desc", paging.page())
+  page = tx.page<Claim>(claims, "filed_at desc, id desc", paging.page())
+  Page { ..page, items: add_other_dealers(reader.claims(), edit tx, page.items) }
 }
 
 // Another dealer's claim gets 404.
 fn show(reader: ClaimReader, edit tx: Tx, id: Id<Claims>) -> Claim {
-  error.found(tx.find<Claim>(shown(reader.claims()), id))
+  found = error.found(tx.find<Claim>(reader.claims(), id))
+  add_other_dealers(reader.claims(), edit tx, [found])[0]
 }
 
 fn export_sheet(reader: ClaimReader, edit tx: Tx, id: Id<Claims>) -> http.Response {
-  found = show(reader, edit tx, id)
+  found = error.found(tx.find<Claim>(reader.claims(), id))
   shifts = tx.all<Entry>(
     "select * from {reader.claimed_shifts()} where claim_id = {found.id} order by engaged_at"
   )
@@ -256,4 +252,32 @@ fn export_sheet(reader: ClaimReader, edit tx: Tx, id: Id<Claims>) -> http.Respon
   var sheet = verdicts.new_sheet()
   verdicts.add_rows(edit sheet, shifts)
   sheets.download("shifts.csv", sheet)
+}
+
+// ## Earlier claims at other dealers
+
+data AtOtherDealers is Row { id: Id<Claims>, earlier: Int }
+
+// Adds to each claim's `earlier_claims` those that other dealers had filed and not cancelled, if
+// they're `visible`. So staff get the whole network's count, and a technician learns nothing of it.
+// Turns are committed in order, so nothing that comes after a filing can change what's added.
+fn add_other_dealers(visible: sql.Rows<Claims>, edit tx: Tx, claims: [Claim]) -> List<Claim> {
+  // This keeps running totals of filings less cancellations, so a page reads each vehicle's claims
+  // once, and not once for each of them.
+  rows = tx.all<AtOtherDealers>("""
+    select id, earlier from (
+      select id, change,
+        sum(change) over (partition by vin order by turn)
+          - sum(change) over (partition by vin, dealer_id order by turn) as earlier
+      from {visible},
+        lateral (values (claim.filed_turn, 1), (claim.closed_turn, -1)) event (turn, change)
+      where vin = any({claims.map(shown => shown.vin)}) and (change = 1 or status = 'cancelled')
+    ) running
+    where change = 1 and id = any({claims.map(shown => shown.id)})
+    """)
+  counts = Map.of(rows, found => (found.id, found.earlier))
+  claims.map(shown => {
+    others = counts.get(shown.id) else panic("a claim that's shown is visible")
+    Claim { ..shown, earlier_claims: shown.earlier_claims + others }
+  })
 }

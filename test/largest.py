@@ -179,6 +179,8 @@ def check_largest_page(admin):
     rest = call("GET", "/claims?after=" + page["next"], token)
     assert len(page["items"]) == 500 and page["items"][0]["reason"] == text
     assert [item["id"] for item in page["items"] + rest["items"]] == ids[::-1]
+    assert [item["earlier_claims"] for item in page["items"] + rest["items"]] == list(range(501))[::-1]
+    assert call("GET", "/claims", admin) == page
 
 
 def check_claim_races(admin, tokens):
