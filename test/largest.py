@@ -203,6 +203,39 @@ def check_claim_races(admin, tokens):
         assert (*statuses, withdrawn) in [(200, 409, 409), (409, 200, 204)], (statuses, withdrawn)
 
 
+def check_count_races(admin, colleagues):
+    """Has colleagues and other dealers claim for one vehicle at once, and then again as they cancel."""
+    dealers = [colleagues[0]] + [new_technician(admin, f"rival{n}") for n in range(3)]
+    filers = colleagues[1:4] + dealers
+
+    def read(token, path):
+        return json.load(request("GET", path, token, None))["earlier_claims"]
+
+    def file(vehicle, token, n):
+        """Claims shift n, and returns the claim's path and what it first shows its filer and staff."""
+        body = claim(vehicle, filter=f"engaged_at = 2027-01-05T09:30:00.{2 * n:03}Z")
+        reply = request("POST", "/claims", token, body)
+        assert reply.status == 201, reply.status
+        filed = json.load(reply)
+        path = "/claims/" + filed["id"]
+        return path, filed["earlier_claims"], read(admin, path)
+
+    with ThreadPoolExecutor(2 * len(filers)) as pool:
+        for vehicle in range(200, 230):
+            for who in dealers:
+                assert request("POST", "/logs", who, harsh_log(vehicle, 14)).status == 201
+            first = list(pool.map(file, [vehicle] * 7, filers, range(7)))
+            paths, for_filers, for_staff = zip(*first)
+            assert sorted(for_filers[:4]) == [0, 1, 2, 3] and for_filers[4:] == (0, 0, 0), for_filers
+            assert sorted(for_staff) == list(range(7)), for_staff
+
+            filings = pool.map(file, [vehicle] * 7, filers, range(7, 14))
+            statuses, _ = at_once(*[("POST", path + "/cancel", who, None) for path, who in zip(paths, filers)])
+            assert set(statuses) == {200}, statuses
+            for who, (path, *shown) in zip(filers * 2, first + list(filings)):
+                assert [read(who, path), read(admin, path)] == shown
+
+
 def check():
     admin = log_in("admin")
     call("PUT", "/gear-pairs/1/2", admin, {"old_gear": FIRST_GEAR, "bounds": BOUNDS}, 204)
@@ -254,6 +287,7 @@ def check():
     colleagues = new_colleagues(admin)
     check_races(colleagues)
     check_claim_races(admin, colleagues)
+    check_count_races(admin, colleagues)
     check_largest_claims(admin)
     check_largest_page(admin)
 
