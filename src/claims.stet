@@ -68,6 +68,9 @@ data NewClaim is Json { vin: Vin, repair_order: RepairOrder, complaint: Statemen
 const max_shifts = 10_000
 
 fn file(technician: Technician, edit tx: Tx, new: NewClaim) -> Created<Claim> {
+  // Its turn is drawn under the lock.
+  claim before add_claim(_, _, _, _) { wait_to_write returned _ }
+
   // It only saves a claim that counts the shifts it has just found, which are 1 to 10,000.
   claim before add_claim(_, _, _, counts) {
     any Tx.all<Entry>(_, _) returned found {
@@ -201,6 +204,9 @@ fn close<W: sql.Ownership>(
   status: Status,
   reason: Str? = none,
 ) -> Claim {
+  // Its turn is drawn under the lock.
+  claim before Tx.execute_one<Claim>(_, _) { wait_to_write returned _ }
+
   if error.found(tx.find<Claim>(claims, id)).status != :open {
     fail error.conflict("This claim is already closed.", code: "closed")
   }
