@@ -57,6 +57,9 @@ have that shift get 422 until staff set it again. Stop such a release's servers 
 one, since they would misjudge downshifts. They won't start again on its database. The first
 start reads every saved shift, which took a minute and a half for 300,000 logs.
 
+Stop the servers of a release that has no `earlier_claims` first too. They can't file or close a claim
+once this one has started, and won't start again. Counting 200,000 saved claims took 8 seconds.
+
 ## How a shift is judged
 A log's times are whole milliseconds since `started_at`, and its speeds are whole rpm.
 - The **torque phase** runs from `engaged_ms`, when the new gear's clutch engages, to `released_ms`,
@@ -133,6 +136,13 @@ An open or approved claim **holds** its shifts. Each has its `claim_id` in `/shi
 `claim_id = null` finds the others. Withdrawing a held shift's log gets 409 `claimed`, which names
 the claim. A rejection or a cancellation frees the shifts, and the claim keeps its sheet.
 
+A claim also shows **`earlier_claims`**, the number of claims that had already been filed for its VIN
+when it was. Open, approved and rejected ones count, and those that had already been cancelled don't.
+Of two that are filed at once, one counts the other. The number never changes, even if one of those
+claims is cancelled later, and nothing is refused because of it. Staff's number counts every dealer's
+claims. A technician's only counts their own dealer's, since no dealer may learn of another's. So if
+North claims for a vehicle and then South does, South's claim shows 0 to South, and 1 to staff.
+
 Staff read every dealer's claims. A technician reads their own dealer's, and gets 404 for another's.
 The list takes `status`, `vin`, `limit` and `after`. Anything else, or an impossible value, gets 400.
 
@@ -177,6 +187,8 @@ The list takes `status`, `vin`, `limit` and `after`. Anything else, or an imposs
 - A filing only succeeds if the database says that it held, and copied to the new claim's sheet, every
   shift that the filing found. Those are 1 to 10,000, and the counts that it passes on to be saved
   are theirs. Finding the right shifts is only tested.
+- A filing or a closing only writes its claim after the call that waits its turn has returned. That
+  this puts them in order, and that `earlier_claims` is right, is only tested.
 
 The proofs stop at the calls of the database library. They don't see what a statement reads or
 writes, or that a refused upload is rolled back, and they don't say that a valid upload succeeds.
@@ -202,6 +214,7 @@ Nor do they say that the definition of slip suits a real gearbox: see the limits
   held shift, or to let a claim hold one unless it's open or approved and the same dealer's.
 - The database refuses any change to a claim but its one closing, any change to a sheet's row, and the
   deletion of either. Another program could still add a row to a sheet, or clear a shift's hold.
+  The count that a technician sees in `earlier_claims` is saved with the claim, so it can't change.
 
 **Only tested:**
 - No dealer sees or changes another's shifts or claims. src/access.tests tries each route as another
@@ -214,8 +227,11 @@ Nor do they say that the definition of slip suits a real gearbox: see the limits
 - Which shifts a claim takes, its sheet, its closing and the list of claims. src/model.tests compares
   those too. Filings, closings and withdrawals that come at once are simulated in src/claims.tests, and
   raced on the built server in test/largest.py.
-- Upgrading keeps the saved verdicts and gear pairs, new logs can't overlap the old ones, and old
-  shifts can be claimed.
+- Which claims `earlier_claims` counts, for a technician and for staff, and that staff's number never
+  changes. src/model.tests compares both numbers. Filings and cancellations that come at once are
+  simulated in src/earlier_claims.tests, and raced in test/largest.py.
+- Upgrading keeps the saved verdicts and gear pairs, new logs can't overlap the old ones, old shifts
+  can be claimed, and old claims get their `earlier_claims`.
 - A log is saved whole or not at all through crashes and lost replies, and once if it's sent several
   times at once. Nobody reads part of one. A claim is saved whole or not at all too.
 - Filters, sorting, pages and counts, and that an export matches its list. src/searches.tests tries
