@@ -162,37 +162,38 @@ The list takes `status`, `vin`, `limit` and `after`. Anything else, or an imposs
   password, so they could add an account for themselves at any dealer.
 
 ## What's proved, and what isn't
-**Proved,** for every log that has been read and any bounds:
-- Diagnosing a log gives each shift exactly one verdict, from its own durations and the bounds that
-  were passed in for its gear pair, and from nothing else.
-- No shift is blamed for slip from before the previous one in its log released, or after the next
-  engaged. Diagnosing a log fails if one would be, or if a pair has no bounds or not the gear to
-  measure it against, and never otherwise.
+**Proved about verdicts,** for any bounds and any log that passes the checks at run time below:
+- Each shift gets exactly one verdict, from its own durations and its gear pair's bounds, and from
+  nothing else.
 - That verdict is the first in the table that applies. It's normal exactly when both durations are
   within their bounds.
-- A downshift is never a flare if none of its samples is faster than its new gear allows.
 - Slip and the torque phase are as defined above. Neither is negative, or longer than the shift's
   samples last.
+- A downshift is never a flare if none of its samples is faster than its new gear allows.
+- No shift is blamed for slip from before the previous one in its log released, or after the next
+  engaged. Such a log gets no verdicts. Nor does one with a gear pair whose bounds or ratio are
+  missing, and every other log does.
 - A shift's `engaged_at` is exactly `started_at` plus its `engaged_ms`, and no two of a log's shifts
   get the same one.
-- The log's clutch times are all in order, and at each moment from a shift's first sample to its last,
-  some sample is under 300 ms old. Both follow from the checks below.
-- An upload gives the database one row for each shift, which holds that diagnosis, by the ratio and
-  bounds that it has just read for the shift's own gear pair. For a downshift, that ratio was stored
-  as its new gear's. It only succeeds if the database says that it added them all, and then its
-  reply has those rows' verdicts, in order.
-- An upload only saves shifts after the database has taken a row for their log, and under that row.
-- A caller is only let in as a technician after the library has looked up their own account among a
-  dealer's technicians, and found it. That they then get that dealer's rows is only tested.
-- A filing only succeeds if the database says that it held, and copied to the new claim's sheet, every
-  shift that the filing found. Those are 1 to 10,000, and the counts that it passes on to be saved
-  are theirs. Finding the right shifts is only tested.
-- A filing or a closing only writes its claim after the call that waits its turn has returned. That
-  this puts them in order, and that `earlier_claims` is right, is only tested.
+- The log's clutch times are all in order. At each moment from a shift's first sample to its last,
+  some sample is under 300 ms old.
 
-The proofs stop at the calls of the database library. They don't see what a statement reads or
-writes, or that a refused upload is rolled back, and they don't say that a valid upload succeeds.
-Nor do they say that the definition of slip suits a real gearbox: see the limits above.
+That doesn't say that the definition of slip suits a real gearbox: see the limits above.
+
+**Proved about requests:**
+- An upload hands the database one row for each shift, under its log's id. The row has that shift's
+  verdict, by the ratio and bounds that were just read for its gear pair, and a downshift's ratio is its
+  new gear's. The reply has the same verdicts, in order.
+- Nobody is let in as a technician unless their own account was found among a dealer's technicians.
+  That they then get just that dealer's data is only tested.
+- A filing takes 1 to 10,000 shifts, counts their verdicts correctly, and hands the database an exact
+  copy of each for the sheet. Finding the right shifts, holding them and saving the counts are only
+  tested.
+- A filing or a closing asks to wait its turn before it writes its claim. That it really waits, and
+  that `earlier_claims` is right, is only tested.
+
+No proof looks at the SQL. So none says what's really read or saved, that a refused request saves
+nothing, or that a valid one succeeds.
 
 **Checked by the compiler,** for any route that's added later too:
 - Logs and shifts are only reached through a technician's four methods in src/access.stet, which
@@ -205,6 +206,8 @@ Nor do they say that the definition of slip suits a real gearbox: see the limits
 
 **Checked at run time:**
 - Each log's ranges, the order of its clutch times and samples, and their gaps, as it's read.
+- Every upload checks that all of its shifts were added, and every filing that all of its shifts were
+  held and copied to its sheet. If not, the request fails.
 - The database refuses a verdict that doesn't follow from the durations and bounds in its row, any
   update of a saved shift but for its hold, a negative duration, and a dealer's second verdict for the
   same VIN and microsecond. It doesn't count a log's shifts, so another program could add or delete one.
