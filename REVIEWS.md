@@ -49,3 +49,67 @@ bounds. Samples are at_ms:input_rpm, with an `output_rpm` of 1000.
 9. **Of two claims that are filed at once, the one with the earlier `filed_at` may count the other.** So
    a newest-first list showed 292 above 293. The times were never more than 29 ms apart, and the ticket
    lets either count the other.
+
+## 2027-01-07, a second review, at 790f1c3
+**Two bugs were found.** Neither loses saved data, or gives a wrong verdict.
+
+All of it ran against the built server and Postgres 15 with its default settings, on four shared cores.
+A "large log" has 55,000 flares of two samples each, which is just under the 10 MiB limit.
+
+### Bugs
+1. **A stolen token can keep its owner locked out, even after it's ended.**
+   - **Input:** With Ann's token, open three `POST /logs` with `content-length: 1000000`, and send one
+     byte on each every 30 s. Ann changes her password, which gets 200, and then sends `GET /shifts`
+     with her new token.
+   - **Right answer:** 200. A new password ends all of her sessions, and it's her only remedy for a
+     stolen token. A session that has ended shouldn't go on deciding whether she can work.
+   - **What it did:** All 14 of her tries, over seven minutes, got 429 `busy` after 20 s. She only got
+     200 once the thief hung up. The same works on staff, by `POST /dealers`: the old token got 401,
+     but a fresh login's `GET /claims` got 429 for the two minutes that were tried.
+2. **Once the network has about 17 million shifts, uploads get much slower, and valid ones are
+   refused.**
+   - **Input:** On a new database, 40 dealers upload 17 million shifts, mostly in logs of 5,000, and
+     withdraw none. Wait until the database is idle. Then a new dealer uploads. Later, at about 20
+     million, 16 new dealers each send one large log at once.
+   - **Right answer:** 201 for each, in about the time that it takes on a new database. The logs are
+     valid, and README.md has no limit on the network's shifts. Rule 1 says that no refusal depends on
+     another dealer's logs.
+   - **What it did:** See below. The change is sudden: adding a million shifts took 19 s at 15 million,
+     and 44 s at 17 million. Some connections stayed fast, so time several uploads.
+
+     | Upload | New database | 17 to 20 million shifts |
+     |-|-|-|
+     | One shift | 0.003 s | 0.125 s |
+     | One large log | 1.2 s | 7.6 s |
+     | 16 large logs at once | All 201, within 12 s | All 503 after 30 s, and none saved |
+
+### What else was tried
+- **Searches:** 4,000 random filters and sorts on every field, with microseconds, time zones, fractions
+  and nulls. Each count, paged list and export matched a separate model. 1,600 damaged `after` values
+  got no 5xx.
+- **Input:** odd names and passwords, NULs, repeated fields and parameters, odd spellings of numbers,
+  and 10 MiB bodies that were malformed in several ways. A large log that took 80 s to send was saved.
+- **A failing database:** its connections were cut at random during 600 uploads, filings and closings,
+  which gave 1,865 replies of 503. With keys repeated, each was saved once, every hold and
+  `earlier_claims` stayed as it was, and no export was cut short.
+- **Many logs:** 90,000 small logs and 9,000 claims from 12 callers at once, none of which took 0.2 s.
+- **Floods:** one account's 2,500 waiting requests, 1,500 wrong passwords or 700 stalled uploads didn't
+  delay another dealer.
+- **Removal while busy:** a removed technician's waiting requests were refused, and changed nothing.
+
+### For the owner to decide
+1. **Large uploads can get each other refused, even on a new database.** Three to five dealers sent
+   large logs one after another, while three more each sent a small log or claim every second. In 3 of
+   9 runs of 30 to 40 s, one large log got 503, after 17 to 29 s. With 20 million shifts, two did in
+   each of 3 of 5 runs. The reply says to try again, but README.md only warns of this for claims.
+2. **A staff account can't be removed.** Starting with a new `ADMIN_NAME` adds another, and the old one
+   still approves claims. No route removes it, so only the database can shut out someone who has left.
+3. **`engaged_at <= 2027-01-05` leaves out that day,** since a date means its midnight in UTC. A filing
+   for the 4th to the 5th that was written that way took one of two flares, with no warning. `date`
+   works as expected.
+4. **A read that's waiting its turn outlasts its session.** An export that was sent just before a
+   sign-out or a new password got all of its rows about two seconds after it. A waiting withdrawal got 401.
+5. **Dealers' names can be blank or look alike, and can't be corrected.** `North`, `north`, `North `
+   and a single space were four dealers. A claim shows staff only that name, and not the dealer's id.
+6. **One repair order can be approved twice.** Two claims for the same VIN and `repair_order`, with
+   different shifts, were both approved, and `GET /claims` can't be narrowed by repair order.
