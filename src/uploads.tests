@@ -180,6 +180,55 @@ test "a smooth shift isn't called a flare for the speeds of the gear before" {
   })
 }
 
+fn with_first_and_second(scene: fn(TestClient)) {
+  with_bounds(() => {
+    expect admin().put("/gear-pairs/2/1", calibration(gear: "new_gear")).status() == 204
+    scene(technician("ann"))
+  })
+}
+
+test "a log is refused whole if a shift is cut off far too fast, before it's seen to be a flare" {
+  cut_off = recorded(1, 2, [(1000, 2500), (1150, 6000)])
+  samples = sampled([(5000, 2500), (5150, 6000)])
+  logs: [List<Shift>] = [
+    [cut_off],
+    [recorded(1, 2, [(1000, 2500), (1150, 2601)])],
+    [recorded(1, 2, [(1000, 2500), (1150, 6000), (1200, 6000)])],
+    [recorded(2, 1, [(1000, 1500), (1150, 2601)])],
+    [Shift { ..cut_off, released_ms: 1050, samples: sampled([(1000, 2500), (1050, 6000)]) }],
+    [Shift { ..cut_off, released_ms: 1300, samples: sampled([(1000, 2500), (1300, 6000)]) }],
+    [readme_flare(), Shift { ..cut_off, engaged_ms: 5000, released_ms: 5150, samples }],
+  ]
+
+  with_first_and_second(ann => {
+    for shifts in logs {
+      refused = ann.post("/logs", log_of(shifts))
+      expect refused.status() == 422 and refused.text_at("code") == "cut_off"
+      expect refused.contains("shifts[{shifts.size - 1}]") and refused.contains("later samples")
+    }
+
+    expect ann.get("/shifts/counts").int_at("total") == 0
+  })
+}
+
+test "a shift may end twice its tolerance too fast, or faster if it's a flare already" {
+  cases: [(Shift, Str, Int)] = [
+    (recorded(1, 2, [(1000, 2500), (1150, 2600)]), "normal", 0),
+    (recorded(2, 1, [(1000, 1500), (1150, 2600)]), "normal", 0),
+    (recorded(1, 2, [(1000, 2500), (1150, 6000), (1201, 6000)]), "flare", 51),
+    (recorded(1, 2, [(1000, 2500), (1150, 6000), (1250, 1500)]), "flare", 100),
+  ]
+
+  with_first_and_second(ann => {
+    for i, (shift, verdict, slip_ms) in cases {
+      expect ann.post("/logs", log_of([shift], "TEST{i.zero_pad(13)}")).status() == 201
+      listed = ann.get("/shifts?sort=-vin")
+      expect listed.text_at("items.0.verdict") == verdict
+      expect listed.int_at("items.0.slip_ms") == slip_ms
+    }
+  })
+}
+
 test "two samples are enough, but not the same one twice" {
   with_bounds(() => {
     (ann, log) = (technician("ann"), log_of([two_sample_upshift(1)]))
@@ -284,9 +333,12 @@ test "a shift can't get a second verdict, even from a log that starts at another
   })
 }
 
+pub fn readme_flare() -> Shift {
+  recorded(1, 2, [(1000, 2500), (1050, 2800), (1130, 2400), (1400, 1500)])
+}
+
 fn readme_log(start: Str, vin: Str = sedan) -> Text {
-  shift = recorded(1, 2, [(1000, 2500), (1050, 2800), (1130, 2400), (1400, 1500)])
-  log_of([shift], vin, "2027-01-05T{start}Z")
+  log_of([readme_flare()], vin, "2027-01-05T{start}Z")
 }
 
 test "a log is refused if its clutch times share a moment with a saved shift's" {
