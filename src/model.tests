@@ -178,6 +178,12 @@ fn expected_row(log: SentLog, shift: SentShift, stored: Stored) -> Listed {
   }
 }
 
+// Whether its samples end too soon to tell if it's a flare, so that its log is refused.
+fn is_cut_off(log: SentLog, shift: SentShift, stored: Stored) -> Bool {
+  expected_row(log, shift, stored).verdict != "flare"
+    and shift.samples[5].input_rpm > 2000 + 100 * stored.ratio_step + 200 * stored.tolerance_step
+}
+
 // Whether the vehicle had both clutches engaged, for both shifts, at any one moment.
 fn Listed.overlaps(self, other: Listed) -> Bool {
   released_at =
@@ -240,6 +246,11 @@ fn Model.upload(edit self, upload: Upload) {
   var new_rows = List<Listed>()
   for i, planned in upload.shifts {
     stored = @stored.get(planned.pair) else {
+      expect reply.status() == 422
+      return
+    }
+
+    if is_cut_off(log, log.shifts[i], stored) {
       expect reply.status() == 422
       return
     }
@@ -461,7 +472,8 @@ test "logs that colleagues send at once are saved if, and only if, they overlap 
     for i, row in rows {
       is_blocked =
         [0, 1, 2].any(other => other != i and statuses[other] == 201 and rows[other].overlaps(row))
-      expect statuses[i] == if is_blocked { 409 } else { 201 }
+      is_refused = is_cut_off(logs[i], logs[i].shifts[0], stored)
+      expect statuses[i] == if is_refused { 422 } else if is_blocked { 409 } else { 201 }
     }
 
     expect senders[0].get("/shifts/counts").int_at("total")

@@ -74,6 +74,13 @@ spec fn has_only_its_own_slip(log: Log, i: Int, limit: SpeedLimit) -> Bool {
   }
 }
 
+// Whether the shift ends more than twice the tolerance too fast. A Ratio's units are
+// ten-thousandths.
+pub spec fn ends_far_too_fast(shift: Shift, limit: SpeedLimit) -> Bool {
+  last = shift.samples[shift.samples.size - 1]
+  last.input_rpm * 10_000 > last.output_rpm * limit.ratio.units + 2 * limit.tolerance_rpm * 10_000
+}
+
 pub fn Log.diagnose(self, calibrations: Map<GearPair, Calibration>) -> List<DiagnosedShift>
     uses nothing {
   // It only refuses a log if a gear pair has no bounds or limit, or a shift's slip isn't all its
@@ -107,6 +114,13 @@ pub fn Log.diagnose(self, calibrations: Map<GearPair, Calibration>) -> List<Diag
           and @shifts[i].samples.all(sample => not new_gear.is_outrun(sample)) {
         found.verdict != :flare
       }
+    }
+  }
+
+  // A shift that's still racing when its samples end never passes for anything but a flare.
+  claim if succeeds {
+    every i, found in result {
+      found.verdict == :flare or not ends_far_too_fast(@shifts[i], found.limit)
     }
   }
 

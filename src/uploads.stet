@@ -64,6 +64,13 @@ fn upload(technician: Technician, edit tx: Tx, log: shift_log.Log) -> Created<Up
     }
   }
 
+  // It saves no shift that ends far too fast, except as a flare.
+  claim before Tx.insert_all<Shifts, OneOwner, NewShift>(_, _, items, _) {
+    items.size == log.shifts.size and every i, new in items {
+      new.shift.verdict == :flare or not shift_log.ends_far_too_fast(log.shifts[i], new.shift.limit)
+    }
+  }
+
   // It only saves shifts under this log's own row, which the database refuses if it overlaps.
   claim before Tx.insert_all<Shifts, OneOwner, NewShift>(_, _, items, _) {
     any add_log(_, _, added) returned id {
