@@ -28,13 +28,15 @@
 14. Staff never see a shift that was never claimed.
 15. A claim's `earlier_claims` never counts the claim itself, a later claim or another vehicle's.
 16. Nothing that happens after a claim is filed changes its `earlier_claims`.
+17. A shift that ends more than twice its tolerance too fast is a flare, or its log is refused.
 
 ## Other rules
 - A gear pair that's sent with the wrong one of `old_gear` and `new_gear`, both or neither gets 400.
 - A verdict's `ratio` and `tolerance_rpm` are those that it was measured against. So a downshift that
   an earlier release saved has its old gear's.
 - A log is refused whole: with 400 if it's invalid, with 422 if one of its gear pairs has no bounds
-  or it would break rule 8, and with 409 if it would break rule 11.
+  or it would break rule 8 or 17, and with 409 if it would break rule 11.
+- A shift that an earlier release saved keeps its verdict, even if rule 17 would now refuse it.
 - Shifts that an earlier release saved may overlap each other, or have a VIN with I, O or Q. They stay,
   and can be found and withdrawn. A new log may overlap none of them.
 - A release before the engagement is out of order, though a real flare can look like that. So such a

@@ -70,6 +70,10 @@ A log's times are whole milliseconds since `started_at`, and its speeds are whol
   is refused if a shift would slip before the previous one has released, or after the next has engaged.
 - Slip between two samples isn't seen. So a log gets 400, which names the shift, if one of a shift's
   samples is more than 300 ms after the one before it.
+- Nor is slip after the last sample. So a log gets 422 `cut_off`, which names the shift and asks for
+  later samples, if a shift that isn't a flare ends on a sample with
+  `input_rpm > output_rpm × ratio + 2 × tolerance_rpm`, by the numbers that its slip uses. Doubling the
+  tolerance keeps noise from refusing a log.
 
 The verdict is the first of these that applies:
 
@@ -151,6 +155,8 @@ The list takes `status`, `vin`, `limit` and `after`. Anything else, or an imposs
 - A shift can slip for as long as its samples last. So it's still a flare if they begin while the input
   shaft is slowing from the last upshift, or end while it speeds up for the next downshift, or cover a
   shift that isn't in the log.
+- Slip after a shift's last sample isn't seen. So a flare is missed if its samples end before the input
+  shaft is more than twice the tolerance too fast.
 - A withdrawal leaves no record but the server's log and any claim's sheet. Any technician can erase
   verdicts that no claim holds, and upload other samples for the same shifts.
 - A claim holds saved shifts, and not what happened in the vehicle. So a copy that's uploaded with
@@ -171,8 +177,9 @@ The list takes `status`, `vin`, `limit` and `after`. Anything else, or an imposs
   samples last.
 - A downshift is never a flare if none of its samples is faster than its new gear allows.
 - No shift is blamed for slip from before the previous one in its log released, or after the next
-  engaged. Such a log gets no verdicts. Nor does one with a gear pair whose bounds or ratio are
-  missing, and every other log does.
+  engaged. Such a log gets no verdicts.
+- A shift that ends more than twice its tolerance too fast is a flare, or its log gets no verdicts.
+- Nor does a log with a gear pair whose bounds or ratio are missing, and every other log does.
 - A shift's `engaged_at` is exactly `started_at` plus its `engaged_ms`, and no two of a log's shifts
   get the same one.
 - The log's clutch times are all in order. At each moment from a shift's first sample to its last,

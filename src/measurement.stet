@@ -57,6 +57,21 @@ pub fn SpeedLimit.is_outrun(self, sample: Sample) -> Bool {
   FourPlaces(sample.input_rpm - @tolerance_rpm) > @ratio * sample.output_rpm
 }
 
+// Whether the shift ends more than twice the tolerance too fast. A Ratio's units are
+// ten-thousandths.
+pub spec fn ends_far_too_fast(shift: Shift, limit: SpeedLimit) -> Bool {
+  last = shift.samples[shift.samples.size - 1]
+  last.input_rpm * 10_000 > last.output_rpm * limit.ratio.units + 2 * limit.tolerance_rpm * 10_000
+}
+
+// Whether the last sample is too fast for noise to explain. It lasts no time, so it adds no slip.
+pub fn Shift.ends_slipping(self, limit: SpeedLimit) -> Bool {
+  claim result == ends_far_too_fast(self, limit)
+
+  last = @samples[@samples.size - 1]
+  FourPlaces(last.input_rpm - 2 * limit.tolerance_rpm) > limit.ratio * last.output_rpm
+}
+
 // The slip between sample `i` and the next.
 pub spec fn slip_after(shift: Shift, limit: SpeedLimit, i: Int) -> Int {
   if i < 0 or i + 1 >= shift.samples.size { return 0 }

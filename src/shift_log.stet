@@ -60,6 +60,9 @@ pub data NoLimit { gears: GearPair }
 // This shift's samples reach into the shift before or after it, and would count as slip there.
 pub data OverlappingSamples { shift_index: Int }
 
+// This shift was still slipping when its samples ended, and nothing says if it went on to flare.
+pub data CutOff { shift_index: Int }
+
 // Whether all of shift `i`'s slip comes after the shift before it has released, and before the next
 // engages. At any other time, the log itself says that the vehicle was in another gear or shift.
 spec fn has_only_its_own_slip(log: Log, i: Int, limit: SpeedLimit) -> Bool {
@@ -74,21 +77,16 @@ spec fn has_only_its_own_slip(log: Log, i: Int, limit: SpeedLimit) -> Bool {
   }
 }
 
-// Whether the shift ends more than twice the tolerance too fast. A Ratio's units are
-// ten-thousandths.
-pub spec fn ends_far_too_fast(shift: Shift, limit: SpeedLimit) -> Bool {
-  last = shift.samples[shift.samples.size - 1]
-  last.input_rpm * 10_000 > last.output_rpm * limit.ratio.units + 2 * limit.tolerance_rpm * 10_000
-}
-
 pub fn Log.diagnose(self, calibrations: Map<GearPair, Calibration>) -> List<DiagnosedShift>
     uses nothing {
-  // It only refuses a log if a gear pair has no bounds or limit, or a shift's slip isn't all its
-  // own.
+  // It only refuses a log if a gear pair has no bounds or limit, a shift's slip isn't all its own,
+  // or a shift that isn't a flare ends far too fast.
   claim succeeds == every i, shift in @shifts {
     calibrations.get(gears_of(shift)) is some(stored)
       and stored.limit_for(gears_of(shift)) is some(limit)
       and has_only_its_own_slip(self, i, limit)
+      and (measurement.measure(shift, limit).slip_ms > stored.bounds.max_slip_ms
+        or not measurement.ends_far_too_fast(shift, limit))
   }
 
   // Each shift gets exactly one verdict, from its own durations and its own gear pair's bounds.
@@ -120,7 +118,7 @@ pub fn Log.diagnose(self, calibrations: Map<GearPair, Calibration>) -> List<Diag
   // A shift that's still racing when its samples end never passes for anything but a flare.
   claim if succeeds {
     every i, found in result {
-      found.verdict == :flare or not ends_far_too_fast(@shifts[i], found.limit)
+      found.verdict == :flare or not measurement.ends_far_too_fast(@shifts[i], found.limit)
     }
   }
 
@@ -159,6 +157,14 @@ pub fn Log.diagnose(self, calibrations: Map<GearPair, Calibration>) -> List<Diag
     }
   })
 
+  prove every i, shift in @shifts {
+    calibrations.get(gears_of(shift)) is some(stored)
+      and stored.limit_for(gears_of(shift)) is some(limit)
+      and diagnosed[i].limit == limit
+      and (diagnosed[i].verdict == :flare)
+        == (measurement.measure(shift, limit).slip_ms > stored.bounds.max_slip_ms)
+  }
+
   // Cutting such samples off wouldn't do. The input shaft takes a while to slow down after an
   // upshift has released, and that would still pass for the next shift's slip.
   for i, shift in @shifts {
@@ -166,6 +172,12 @@ pub fn Log.diagnose(self, calibrations: Map<GearPair, Calibration>) -> List<Diag
     end_ms = if i + 1 < @shifts.size { @shifts[i + 1].engaged_ms } else { Int.max_value() }
     if shift.slips_outside(diagnosed[i].limit, start_ms, end_ms) {
       fail OverlappingSamples { shift_index: i }
+    }
+  }
+
+  for i, found in diagnosed {
+    if found.verdict != :flare and @shifts[i].ends_slipping(found.limit) {
+      fail CutOff { shift_index: i }
     }
   }
 

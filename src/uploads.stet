@@ -11,7 +11,7 @@ import server/verbs { Verbs }
 import ./access { CalibratedPair, Logs, Shifts, Technician }
 import ./diagnosis { Verdict }
 import ./measurement
-import ./shift_log { DiagnosedShift, GearPair, NoBounds, NoLimit, OverlappingSamples }
+import ./shift_log { CutOff, DiagnosedShift, GearPair, NoBounds, NoLimit, OverlappingSamples }
 
 pub fn add_routes(edit router: http.Router<Text>) {
   router.with(http.Options { max_body: 10 << 20, cpu: 2s }, group => {
@@ -67,7 +67,8 @@ fn upload(technician: Technician, edit tx: Tx, log: shift_log.Log) -> Created<Up
   // It saves no shift that ends far too fast, except as a flare.
   claim before Tx.insert_all<Shifts, OneOwner, NewShift>(_, _, items, _) {
     items.size == log.shifts.size and every i, new in items {
-      new.shift.verdict == :flare or not shift_log.ends_far_too_fast(log.shifts[i], new.shift.limit)
+      new.shift.verdict == :flare
+        or not measurement.ends_far_too_fast(log.shifts[i], new.shift.limit)
     }
   }
 
@@ -104,6 +105,11 @@ fn upload(technician: Technician, edit tx: Tx, log: shift_log.Log) -> Created<Up
         422,
         "shifts[{shift_index}] has samples from another shift's time, which would count as slip. Leave them out.",
         code: "overlapping_samples",
+      )
+      CutOff { shift_index } => fail error.new(
+        422,
+        "shifts[{shift_index}] is still slipping at its last sample, so it may be a flare. Send later samples too.",
+        code: "cut_off",
       )
     }
   }
