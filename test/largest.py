@@ -301,11 +301,16 @@ def wait_until_up():
     raise TimeoutError("the server didn't start")
 
 
-settings = {**os.environ, "ADMIN_NAME": "admin", "ADMIN_PASSWORD": PASSWORD}
-server = subprocess.Popen([os.environ["PROGRAM"]], env=settings)
-try:
-    wait_until_up()
-    check()
-finally:
-    server.terminate()
-    server.wait()
+def with_server(run_checks):
+    settings = {**os.environ, "ADMIN_NAME": "admin", "ADMIN_PASSWORD": PASSWORD}
+    server = subprocess.Popen([os.environ["PROGRAM"]], env=settings)
+    try:
+        wait_until_up()
+        run_checks()
+    finally:
+        server.terminate()
+        server.wait()
+
+
+if __name__ == "__main__":
+    with_server(check)
