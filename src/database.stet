@@ -1,11 +1,17 @@
 // The tables. Every statement in the program is checked against them.
-import server/db
+import server/db { Tx }
 import server/db_rules
 import server/idempotency_sql
 import server/members_sql
 import server/session_sql
 
 pub const accounts: members_sql.Accounts = members_sql.Accounts {}
+
+// Call this before `insert_all`, whose statements look up their table's types by a query that reads
+// no rows. Postgres costs that as a scan of the whole table. So once the table is large, it would
+// compile each statement, which takes far longer than running it. This lasts until the transaction
+// ends, so it works through a pooler too.
+pub fn turn_off_jit(edit tx: Tx) { _ = tx.one<Text>("select set_config('jit', 'off', true)") }
 
 pub type Migrations {}
 

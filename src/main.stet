@@ -59,6 +59,9 @@ claim never uses Technician.writable_claimed_shifts except [claims.file]
 claim never uses Technician.writable_claims except [claims.file, claims.cancel]
 claim never uses access.claims_for_staff except [claims.approve, claims.reject]
 
+// Saving rows in bulk takes no longer for the rows that the table already has.
+claim before db.Tx.insert_all(_, _, _, _) inside db.change { database.turn_off_jit returned _ }
+
 fn add_routes(edit router: http.Router<Text>) {
   accounts.add_routes(edit router)
   gear_pairs.add_routes(edit router)
