@@ -162,6 +162,8 @@ The list takes `status`, `vin`, `limit` and `after`. Anything else, or an imposs
 - A claim holds saved shifts, and not what happened in the vehicle. So a copy that's uploaded with
   another time, or by another dealer, can be claimed too. So can a shift from a sheet that was exported
   before the service kept claims.
+- An upload can still get 503 when many large ones come at once. Send it again, with the same
+  `idempotency-key`.
 - Claims are written one at a time across the network, and the largest takes about half a second. If
   the database is so busy that one takes several seconds, it can get 503, and nothing of it is saved.
 - No route shows staff a verdict that was never claimed. But they choose a new technician's first
@@ -198,6 +200,7 @@ That doesn't say that the definition of slip suits a real gearbox: see the limit
   tested.
 - A filing or a closing asks to wait its turn before it writes its claim. That it really waits, and
   that `earlier_claims` is right, is only tested.
+- An upload or a filing asks to turn Postgres's JIT off before it saves its shifts.
 
 No proof looks at the SQL. So none says what's really read or saved, that a refused request saves
 nothing, or that a valid one succeeds.
@@ -248,4 +251,6 @@ nothing, or that a valid one succeeds.
   generated searches on every field, and test/largest.py compares the two on 10,000 shifts.
 - Refusing a mistaken search, and no other, on generated filters and parameters.
 - One account's slow requests don't take all of the database's connections. Five accounts' can.
+- Uploads take about as long with 21 million shifts in the network as on a new database.
+  slow/large_network.py times that. It takes about ten minutes, so it's only run by hand.
 - Signing in, and what's only for staff.

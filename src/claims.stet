@@ -11,6 +11,7 @@ import server/row_ids { Id }
 import server/sheets
 import server/verbs { Verbs }
 import ./access { ClaimReader, ClaimedShifts, Claims, Technician }
+import ./database
 import ./dealers
 import ./shift_log { Vin }
 import ./verdicts { Entry }
@@ -129,6 +130,7 @@ fn file(technician: Technician, edit tx: Tx, new: NewClaim) -> Created<Claim> {
 
   // If another transaction has just claimed or withdrawn one of these, this one is run again.
   held = technician.hold_shifts(edit tx, filed.id, new.vin, shifts.map(shift => shift.engaged_at))
+  database.turn_off_jit(edit tx)
   copied = tx.insert_all(
     technician.writable_claimed_shifts(),
     shifts.map(shift => Entry { ..shift, claim_id: filed.id.value }),

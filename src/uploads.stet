@@ -9,6 +9,7 @@ import server/row
 import server/row_ids { Id }
 import server/verbs { Verbs }
 import ./access { CalibratedPair, Logs, Shifts, Technician }
+import ./database
 import ./diagnosis { Verdict }
 import ./measurement
 import ./shift_log { CutOff, DiagnosedShift, GearPair, NoBounds, NoLimit, OverlappingSamples }
@@ -115,6 +116,7 @@ fn upload(technician: Technician, edit tx: Tx, log: shift_log.Log) -> Created<Up
   }
 
   log_id = add_log(technician, edit tx, log)
+  database.turn_off_jit(edit tx)
   added = tx.insert_all(
     technician.writable_shifts(),
     shifts.map(shift => NewShift { log_id, shift }),
