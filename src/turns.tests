@@ -1,8 +1,9 @@
+import json
 import tasks
 import server/db
-import server/scenarios { TestClient, set_peer, wait }
+import server/scenarios { Reply, TestClient, as_user, set_peer, wait }
 import server/test_db
-import ./accounts { signed_in, try_login }
+import ./accounts { admin, signed_in, try_login }
 import ./dealers { technician }
 import ./uploads { log_of, upshift, with_bounds }
 
@@ -96,5 +97,78 @@ test "a technician whose turns are all taken can still sign out and change their
         stolen.with_slow_body(10s).post("/logs", log_of([upshift(n)]))
       }),
     )
+  })
+}
+
+// ## Sessions that end while their requests hang
+
+type Ending = sign_out | new_password
+
+// Ends the client's session, and returns a new one of the same account.
+fn Ending.apply(self, client: TestClient) -> TestClient {
+  if self == :sign_out {
+    expect client.post("/logout", "").status() == 204
+    return signed_in(client.name)
+  }
+
+  password = "{client.name}'s password"
+  change = json.object().put("old_password", password).put("new_password", password).finish()
+  as_user(client.name).with_login(client.post("/password", change))
+}
+
+// Ends the session while it's slowly sending enough requests to take every turn. Expects `work` to
+// be done at once in a new session, and returns the replies to those requests.
+fn end_during(
+  stolen: TestClient,
+  ending: Ending,
+  send: concurrent fn(TestClient, Int) -> Reply,
+  work: fn(TestClient),
+) -> List<Reply> {
+  (_, replies) = tasks.all(
+    () => {
+      wait(1s)
+      owner = ending.apply(stolen)
+      start = Clock.now()
+      work(owner)
+      expect Clock.now() - start < 100ms
+    },
+    () => tasks.map_index(max_running, n => send(stolen.with_slow_body(10s), n)),
+  )
+
+  replies
+}
+
+// This is larger than any body but a log may be.
+const large_body = 70_000
+
+test "an ended session's unfinished uploads don't keep its owner waiting, and save nothing" {
+  (ending, size) = (each(Ending.all), each(0, large_body))
+  with_bounds(() => {
+    replies = end_during(
+      technician("ann"),
+      ending,
+      (thief, n) => thief.post("/logs", log_of([upshift(n)]).pad_end(size)),
+      ann => {
+        expect ann.get("/shifts").status() == 200
+        expect ann.post("/logs", log_of([upshift(9)]).pad_end(size)).status() == 201
+      },
+    )
+
+    expect replies.all(reply => reply.status() == 401)
+    expect signed_in("ann").get("/shifts/counts").int_at("total") == 1
+  })
+}
+
+test "nor do those that add dealers keep staff waiting" {
+  with_bounds(() => {
+    replies = end_during(
+      admin(),
+      :sign_out,
+      (thief, n) => thief.post("/dealers", json.object().put("name", "Dealer {n}").finish()),
+      staff => expect staff.get("/claims").status() == 200,
+    )
+
+    expect replies.all(reply => reply.status() == 401)
+    expect admin().get("/dealers").int_at("items.size") == 0
   })
 }
