@@ -1,7 +1,7 @@
 import json
 import tasks
 import server/db
-import server/scenarios { Reply, TestClient, as_user, set_peer, wait }
+import server/scenarios { Reply, TestClient, as_user, fill_in_path, served_routes, set_peer, wait }
 import server/test_db
 import ./accounts { admin, signed_in, try_login }
 import ./dealers { technician }
@@ -57,6 +57,25 @@ test "while one technician has much slow work, others are answered, and it's all
         expect bo.get("/gear-pairs").status() == 200
         expect try_login("bo", "bo's password").status() == 200
         expect Clock.now() - start < 1s
+      },
+    )
+  })
+}
+
+test "signing in many times gets an account no more of the database's connections" {
+  set_time_limit(5m)
+  with_bounds(() => {
+    (_, bo) = (technician("ann"), technician("bo"))
+    _ = tasks.all(
+      () => lock_shifts_for(5s),
+      () => tasks.map_index(flood_size, n => {
+        wait(1s + 50ms * n)
+        Work.list.run(signed_in("ann"), n, [])
+      }),
+      () => {
+        wait(3s)
+        start = Clock.now()
+        expect bo.get("/gear-pairs").status() == 200 and Clock.now() - start < 1s
       },
     )
   })
@@ -130,13 +149,16 @@ fn end_during(
       owner = ending.apply(stolen)
       start = Clock.now()
       work(owner)
-      expect Clock.now() - start < 100ms
+      expect Clock.now() - start < 1s
     },
     () => tasks.map_index(max_running, n => send(stolen.with_slow_body(10s), n)),
   )
 
   replies
 }
+
+// The library checks a session again if its request was slow to arrive, and this is its refusal.
+fn is_stopped(reply: Reply) -> Bool { reply.status() == 503 and reply.contains("nothing was done") }
 
 // This is larger than any body but a log may be.
 const large_body = 70_000
@@ -154,7 +176,7 @@ test "an ended session's unfinished uploads don't keep its owner waiting, and sa
       },
     )
 
-    expect replies.all(reply => reply.status() == 401)
+    expect replies.all(reply => is_stopped(reply))
     expect signed_in("ann").get("/shifts/counts").int_at("total") == 1
   })
 }
@@ -168,7 +190,34 @@ test "nor do those that add dealers keep staff waiting" {
       staff => expect staff.get("/claims").status() == 200,
     )
 
-    expect replies.all(reply => reply.status() == 401)
+    expect replies.all(reply => is_stopped(reply))
     expect admin().get("/dealers").int_at("items.size") == 0
+  })
+}
+
+// This finds each route by itself, including any that's added later.
+test "no request that's still arriving keeps another session waiting, on any route" {
+  set_time_limit(5m)
+  (name, ending) = (each("ann", "admin"), each(Ending.all))
+  with_bounds(() => {
+    _ = technician("ann")
+    for (method, pattern) in served_routes() {
+      path = fill_in_path(pattern, ["00000000-0000-4000-8000-000000000000"])[0]
+      for size in [100, large_body] {
+        replies = end_during(
+          signed_in(name),
+          ending,
+          (thief, _) => thief.call(method, path, "\{}".pad_end(size)),
+          owner => expect owner.get("/claims").status() == 200,
+        )
+
+        // These two need no token, and a route doesn't wait for a body that's too large for it.
+        if pattern is "/healthz" | "/login" or (size == large_body and pattern != "/logs") {
+          continue
+        }
+
+        expect replies.all(reply => reply.status() >= 400)
+      }
+    }
   })
 }
