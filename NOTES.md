@@ -29,6 +29,7 @@
 15. A claim's `earlier_claims` never counts the claim itself, a later claim or another vehicle's.
 16. Nothing that happens after a claim is filed changes its `earlier_claims`.
 17. A shift that ends more than twice its tolerance too fast is a flare, or its log is refused.
+18. An ended session's unfinished uploads never keep its owner waiting, and save nothing.
 
 ## Other rules
 - A gear pair that's sent with the wrong one of `old_gear` and `new_gear`, both or neither gets 400.
@@ -59,6 +60,7 @@
 - An export puts `'` before a VIN that a spreadsheet would take for a number.
 - An export that would have too many rows gets 422, and is never cut short.
 - A technician works for one dealer. Their logs stay with it when they're removed.
+- A write whose session ends while it's arriving gets 401, or 503 if it took over about 3 s to arrive.
 - There's no password reset. Staff remove the technician and add them again.
 - A claim's `vin` may have I, O or Q, so that shifts which were saved with one can be claimed.
 - A claim's texts are kept as they're sent, and their limits count characters, including spaces. A

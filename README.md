@@ -123,7 +123,8 @@ An upload that a technician sends again within a day, with the same `idempotency
 first reply, or 409 if its log has been withdrawn.
 
 Each copy of the server runs three of an account's requests at a time. The others wait their turn,
-and get 429 after 20 seconds. Signing out and changing a password never wait for one.
+and get 429 after 20 seconds. Signing out and changing a password never wait for one. A request only
+takes a turn once all of it has arrived, so an unfinished upload holds none.
 
 ## Warranty claims
 A filing has a `vin`, a `repair_order` of up to 40 characters, a `complaint` of up to 2,000, and may
@@ -164,6 +165,10 @@ The list takes `status`, `vin`, `limit` and `after`. Anything else, or an imposs
   before the service kept claims.
 - An upload can still get 503 when many large ones come at once. Send it again, with the same
   `idempotency-key`.
+- Bodies that are still arriving share a quarter of the server's memory. If one account's fill that,
+  its next large upload waits about ten seconds for the slowest to be cut off. Other accounts' don't.
+- Ending a session doesn't stop a slow search that it has already begun, which can keep its turn for up
+  to 30 seconds.
 - Claims are written one at a time across the network, and the largest takes about half a second. If
   the database is so busy that one takes several seconds, it can get 503, and nothing of it is saved.
 - No route shows staff a verdict that was never claimed. But they choose a new technician's first
@@ -251,6 +256,8 @@ nothing, or that a valid one succeeds.
   generated searches on every field, and test/largest.py compares the two on 10,000 shifts.
 - Refusing a mistaken search, and no other, on generated filters and parameters.
 - One account's slow requests don't take all of the database's connections. Five accounts' can.
+- An ended session's unfinished requests keep nobody waiting, and save nothing. src/turns.tests tries
+  each route, and test/largest.py leaves 600 uploads unfinished.
 - Uploads take about as long with 21 million shifts in the network as on a new database.
   slow/large_network.py times that. It takes about ten minutes, so it's only run by hand.
 - Signing in, and what's only for staff.

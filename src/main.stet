@@ -63,12 +63,15 @@ claim never uses access.claims_for_staff except [claims.approve, claims.reject]
 claim before db.Tx.insert_all(_, _, _, _) inside db.change { database.turn_off_jit returned _ }
 
 fn add_routes(edit router: http.Router<Text>) {
-  accounts.add_routes(edit router)
-  gear_pairs.add_routes(edit router)
-  dealers.add_routes(edit router)
-  uploads.add_routes(edit router)
-  verdicts.add_routes(edit router)
-  claims.add_routes(edit router)
+  router.with(http.Options { max_body: 65_536 }, group => {
+    accounts.add_routes(edit group)
+    gear_pairs.add_routes(edit group)
+    dealers.add_routes(edit group)
+    uploads.add_routes(edit group)
+    verdicts.add_routes(edit group)
+    claims.add_routes(edit group)
+  })
+
   router.health("/healthz", () => true)
 }
 
@@ -77,7 +80,7 @@ fn main() {
   system.private_file_modes()  // so that this machine's other users can't read what it saves
   host = settings.host("HOST") else "127.0.0.1"
   port = settings.port("PORT") else 8080
-  http_config = http.Config { max_body: 65_536, staff_role }
+  http_config = http.Config { max_body: turns.max_body, staff_role }
 
   // Check the settings first, since a migration can't be undone.
   http_config.validate(host)

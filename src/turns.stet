@@ -9,6 +9,9 @@ const max_running = 3
 // This leaves a request a third of its 30 s to run in.
 const max_wait = 20s
 
+// The server's limit. A route may lower it, but one that raised it would read its body in its turn.
+pub const max_body = 10 << 20
+
 // An account's requests wait for their turn before they begin a transaction.
 pub data ByAccount {}
 
@@ -21,6 +24,11 @@ pub ByAccount is http.Order<Text> {
     if arrived.request().path is "/logout" | "/password" { return arrived.run(steps, route) }
 
     account = arrived.caller() else return arrived.run(steps, route)
+
+    // Only a request that has arrived whole takes a turn. Otherwise a slow sender could keep it for
+    // good, even after their session had ended. The library shares out the memory for bodies. One
+    // that's too large is left for the route to refuse, once it has checked who's calling.
+    arrived.read_body(steps, max_body) catch error.Error { status: 413, .. } {}
     slots.run_when_free(account, () => max_running, max_wait, () => arrived.run(steps, route))
       else fail error.with_retry_after(
         error.new(429, "Too many of your requests are still running.", code: "busy"),

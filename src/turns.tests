@@ -112,9 +112,11 @@ test "a technician whose turns are all taken can still sign out and change their
         expect laptop.post("/password", change).status() == 200
         expect Clock.now() - start < 1s
       },
-      () => tasks.map_index(max_running, n => {
-        stolen.with_slow_body(10s).post("/logs", log_of([upshift(n)]))
-      }),
+      () => lock_shifts_for(5s),
+      () => {
+        wait(500ms)
+        tasks.map_index(max_running, _ => stolen.get("/shifts"))
+      },
     )
   })
 }
@@ -192,6 +194,31 @@ test "nor do those that add dealers keep staff waiting" {
 
     expect replies.all(reply => is_stopped(reply))
     expect admin().get("/dealers").int_at("items.size") == 0
+  })
+}
+
+test "a slow upload is saved, even if another of its account's sessions ends meanwhile" {
+  with_bounds(() => {
+    (laptop, desk) = (technician("ann"), signed_in("ann"))
+    log = log_of([upshift(1)]).pad_end(large_body)
+    _ = tasks.all(
+      () => {
+        wait(1s)
+        expect desk.post("/logout", "").status() == 204
+      },
+      () => expect laptop.with_timeout(2m).with_slow_body(50s).post("/logs", log).status() == 201,
+    )
+  })
+}
+
+test "only a log may be over 64 KiB" {
+  with_bounds(() => {
+    (staff, dealer) = (admin(), `{"name":"North"}`)
+    expect staff.post("/dealers", dealer.pad_end(65_536)).status() == 201
+    expect technician("ann").post("/claims", dealer.pad_end(65_537)).status() == 413
+    for path in ["/dealers", "/login", "/password"] {
+      expect staff.post(path, dealer.pad_end(65_537)).status() == 413
+    }
   })
 }
 

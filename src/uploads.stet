@@ -13,9 +13,10 @@ import ./database
 import ./diagnosis { Verdict }
 import ./measurement
 import ./shift_log { CutOff, DiagnosedShift, GearPair, NoBounds, NoLimit, OverlappingSamples }
+import ./turns
 
 pub fn add_routes(edit router: http.Router<Text>) {
-  router.with(http.Options { max_body: 10 << 20, cpu: 2s }, group => {
+  router.with(http.Options { max_body: turns.max_body, cpu: 2s }, group => {
     group.change("POST /logs", upload)
   })
 

@@ -101,6 +101,30 @@ def check_slow_searches(searcher, bystander):
         connection.close()
 
 
+def check_unfinished_uploads(admin, bystander):
+    """Leaves more uploads unfinished than the server runs requests, and then ends their session."""
+    stolen, body = new_technician(admin, "victim"), log(7, [shift(0, 1, [0, 1], 2)])
+    address = urllib.parse.urlsplit(os.environ["URL"]).netloc
+    connections = [http.client.HTTPConnection(address) for _ in range(600)]
+    for connection in connections:
+        connection.request("POST", "/logs", body[:1], {
+            "authorization": "Bearer " + stolen, "content-type": "application/json",
+            "content-length": str(len(body))})
+    owner = call("POST", "/password", stolen, {"old_password": PASSWORD, "new_password": PASSWORD})["token"]
+
+    start = time.monotonic()
+    for who in [owner, bystander]:
+        call("GET", "/shifts?limit=1", who)
+        call("POST", "/logs", who, log(8, [shift(0, 1, [0, 1], 2)]), 201)
+    assert time.monotonic() - start < 10, "these had to wait for the unfinished uploads"
+
+    connections[0].send(body[1:])
+    assert connections[0].getresponse().status in (401, 503)
+    assert call("GET", "/shifts/counts", owner)["total"] == 1
+    for connection in connections:
+        connection.close()
+
+
 def new_colleagues(admin):
     dealer = call("POST", "/dealers", admin, {"name": "racers"}, 201)["id"]
     names = [f"racer{n}" for n in range(12)]
@@ -283,6 +307,9 @@ def check():
     assert call("POST", "/logs", bo, log(4, [downshift]), 201)["verdicts"] == ["flare"]
     [row] = exported(bo, "filter=to_gear%3D1")
     assert row["slip_ms"] == row["torque_phase_ms"] == str(longest_ms)
+
+    call("POST", "/logs", bo, log(9, shifts[:1], size=MAX_BODY + 1), 413)
+    check_unfinished_uploads(admin, bo)
 
     colleagues = new_colleagues(admin)
     check_races(colleagues)
