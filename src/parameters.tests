@@ -1,8 +1,8 @@
 // Query parameters that a route doesn't take.
-import server/scenarios { Reply, TestClient }
+import server/scenarios { Reply, TestClient, anonymous, fill_in_path, served_routes }
 import ./accounts { admin }
 import ./claims { claim_of, path_of }
-import ./dealers { technician }
+import ./dealers { new_dealer, technician }
 import ./uploads { log_of, readme_flare, sedan, with_bounds }
 
 with scenarios
@@ -46,4 +46,76 @@ test "so are a sheet, an approval and a withdrawal that have a parameter" {
     expect staff.get("/dealers?limit=1").status() == 200
     expect staff.get("/healthz?x=1").status() == 200
   })
+}
+
+// These find each route by itself, including any that's added later.
+fn each_route(visit: fn(Str, Str, Str)) {
+  for (method, pattern) in served_routes() {
+    if pattern == "/healthz" { continue }
+    visit(method, pattern, fill_in_path(pattern, ["00000000-0000-4000-8000-000000000000"])[0])
+  }
+}
+
+// These are from README.md. Each has a value that its route can't take.
+const documented: [(Str, Str)] = [
+  ("GET /shifts", "filter=( sort=( limit=x after=x"),
+  ("GET /shifts/counts", "filter=( sort=("),
+  ("GET /shifts.csv", "filter=( sort=("),
+  ("GET /claims", "status=x vin=x limit=x after=x"),
+  ("GET /dealers", "limit=x after=x"),
+  ("GET /dealers/:dealer_id/technicians", "limit=x after=x"),
+]
+
+test "no route ignores a query parameter" (other: Text) {
+  set_time_limit(5m)
+  names: List<Text> = ["filter", "sort", "limit", "after", "status", "vin", "id", "Limit", other]
+  with_bounds(() => {
+    (ann, staff) = (technician("ann"), admin())
+    each_route((method, pattern, path) => {
+      is_for_staff = pattern.starts_with("/dealers")
+        or method == "PUT"
+        or pattern.ends_with("/approve")
+        or pattern.ends_with("/reject")
+      client = if is_for_staff { staff } else { ann }
+      taken = documented.first_where(((route, _)) => route == "{method} {pattern}")?.1 else ""
+      for name in names {
+        if taken.words().any(parameter => parameter.cut('=').0 == name) { continue }
+        refused = client.call(method, "{path}?{name.percent_encode()}=1", "")
+        expect refused.status() == 400 and refused.contains("isn't a parameter of this route")
+      }
+    })
+  })
+}
+
+test "each parameter that a route takes is read, and can't be sent twice" {
+  with_bounds(() => {
+    (ann, staff, technicians) = (technician("ann"), admin(), new_dealer("North"))
+    for (route, taken) in documented {
+      path = route.trim_prefix("GET ").replace("/dealers/:dealer_id/technicians", technicians)
+      client = if path.starts_with("/dealers") { staff } else { ann }
+      for parameter in taken.words() {
+        name = parameter.cut('=').0
+        fitting = match name {
+          "filter" => "filter=true"
+          "sort" => "sort=vin"
+          "limit" => "limit=1"
+          "status" => "status=open"
+          "vin" => "vin={sedan}"
+          else => "{name}="
+        }
+
+        expect client.get("{path}?{fitting}").status() == 200
+        for query in [parameter, "{fitting}&{parameter}", "{parameter}&{fitting}"] {
+          expect client.get("{path}?{query}").status() == 400
+        }
+      }
+    }
+  })
+}
+
+test "a stranger is asked to sign in, whatever their parameters" {
+  with_bounds(() => each_route((method, pattern, path) => {
+    expect anonymous().call(method, "{path}?x=1", "").status()
+      == if pattern == "/login" { 400 } else { 401 }
+  }))
 }
