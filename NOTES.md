@@ -30,6 +30,7 @@
 16. Nothing that happens after a claim is filed changes its `earlier_claims`.
 17. A shift that ends more than twice its tolerance too fast is a flare, or its log is refused.
 18. An ended session's unfinished uploads never keep its owner waiting, and save nothing.
+19. No query parameter is silently ignored, except on `/healthz`.
 
 ## Other rules
 - A gear pair that's sent with the wrong one of `old_gear` and `new_gear`, both or neither gets 400.
@@ -57,6 +58,8 @@
 - Any of a dealer's technicians may withdraw any of its logs, unless a claim holds one of its shifts.
 - The 400 for a mistaken search names the unknown parameter, or lists the four verdicts. Comparisons
   such as `contains`, `like` and `<` take any text.
+- A parameter that a route doesn't take gets its 400 after a stranger's 401 and the 403 on a staff
+  route, but before staff's 403 on a technician's route, and before a missing row's 404.
 - An export puts `'` before a VIN that a spreadsheet would take for a number.
 - An export that would have too many rows gets 422, and is never cut short.
 - A technician works for one dealer. Their logs stay with it when they're removed.

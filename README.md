@@ -111,9 +111,12 @@ The verdict is the first of these that applies:
 
 The last three take a `filter` on any field that's listed, such as `from_gear = 1 and to_gear = 2`,
 and a `sort` such as `vin,-date`, where a minus sign means descending. For another page, pass a page's
-`next` as `after`, and for a shorter one pass a `limit`. Those two are only for the list, and any other
-parameter gets 400. So does a filter that compares `verdict` by `=`, `!=` or `in` with a text that
-isn't a verdict's name, or `vin` with one that isn't 17 capital letters and digits.
+`next` as `after`, and for a shorter one pass a `limit`. Those two are only for the list. A filter gets
+400 if it compares `verdict` by `=`, `!=` or `in` with a text that isn't a verdict's name, or `vin`
+with one that isn't 17 capital letters and digits.
+
+The lists of dealers and technicians take `limit` and `after` too. On every route but `/healthz`, a
+query parameter that the route doesn't take gets 400, which names it.
 
 A log gets 409 `already_uploaded` if the time from one of its shifts' engagement to its release, both
 included, shares a moment with that of a shift that the dealer has for the same VIN. A copy that's
@@ -128,9 +131,9 @@ takes a turn once all of it has arrived, so an unfinished upload holds none.
 
 ## Warranty claims
 A filing has a `vin`, a `repair_order` of up to 40 characters, a `complaint` of up to 2,000, and may
-have a `filter` like those above. The claim takes each of the dealer's shifts for that vehicle that
-matches the filter, isn't normal and isn't held. With none, it gets 422 `nothing_to_claim`, and with
-over 10,000 it gets 422 `too_many_rows`. An `idempotency-key` repeats the first reply.
+have a `filter` like those above, all in its body. The claim takes each of the dealer's shifts for that
+vehicle that matches the filter, isn't normal and isn't held. With none, it gets 422 `nothing_to_claim`,
+and with over 10,000 it gets 422 `too_many_rows`. An `idempotency-key` repeats the first reply.
 
 A claim shows those three texts, its `id`, `dealer`, `status`, `filed_by` and `filed_at`, and `counts`
 of its shifts. It's `open` until it's `approved`, `rejected` or `cancelled`, and then also shows
@@ -255,6 +258,7 @@ nothing, or that a valid one succeeds.
 - Filters, sorting, pages and counts, and that an export matches its list. src/searches.tests tries
   generated searches on every field, and test/largest.py compares the two on 10,000 shifts.
 - Refusing a mistaken search, and no other, on generated filters and parameters.
+  src/parameters.tests sends unknown parameters to each route, including any that's added later.
 - One account's slow requests don't take all of the database's connections. Five accounts' can.
 - An ended session's unfinished requests keep nobody waiting, and save nothing. src/turns.tests tries
   each route, and test/largest.py leaves 600 uploads unfinished.

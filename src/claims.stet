@@ -4,7 +4,7 @@ import error
 import json { Json }
 import sql { OneOwner, Row }
 import server/db { Page, Tx }
-import server/http { Created, Request, Staff }
+import server/http { Created, Staff }
 import server/owned
 import server/row
 import server/row_ids { Id }
@@ -231,11 +231,9 @@ Narrowing is http.Query { null_is_none = false }
 fn list(
   reader: ClaimReader,
   edit tx: Tx,
-  request: Request,
   narrowing: Narrowing,
   paging: owned.Wanted<500>,
 ) -> Page<Claim> {
-  verdicts.check_parameters(request, name => name is "status" | "vin" | "limit" | "after")
   var claims = reader.claims()
   if narrowing.status is some(status) { claims = claims.where("status = {status}") }
   if narrowing.vin is some(vin) { claims = claims.where("vin = {vin}") }

@@ -2,6 +2,7 @@
 import error
 import server/http
 import server/slots
+import ./parameters
 
 // This is fewer than the 4 connections that exports share, out of the usual 16.
 const max_running = 3
@@ -19,6 +20,7 @@ pub ByAccount is http.Order<Text> {
   fn answer(self, edit arrived: http.Arrived<Text>, steps: http.OrderSteps<Text>) -> http.Response {
     arrived.require_path()
     route = arrived.require_route()
+    parameters.check(edit arrived, route)
 
     // Someone who has stolen a token mustn't be able to stop its owner from ending it.
     if arrived.request().path is "/logout" | "/password" { return arrived.run(steps, route) }

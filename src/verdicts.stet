@@ -5,11 +5,10 @@ import filters { Filter }
 import json { Json }
 import sql { Row }
 import time { Date }
-import url
 import uuid { Uuid }
 import server/db { Page, Tx }
 import server/db_query { column }
-import server/http { Request }
+import server/http
 import server/owned
 import server/row
 import server/sheets
@@ -74,27 +73,10 @@ fn shift_table(technician: Technician) -> db_query.Table {
 
 data Search is http.Query { filter: Text = "", sort: Text = "" }
 
-// A mistaken search is refused, since its answer would pass for the right one. `others` names the
-// parameters that the route reads besides the search's own.
-fn Search.query(
-  self,
-  technician: Technician,
-  request: Request,
-  others: [Str] = [],
-) -> db_query.Query {
-  check_parameters(request, name => name is "filter" | "sort" or others.has(name))
+fn Search.query(self, technician: Technician) -> db_query.Query {
   filter = read_filter(@filter)
   sort = filters.parse_sort(if @sort.is_blank() { "-engaged_at" } else { @sort })
   db_query.build("shifts", filter, sort, _ => shift_table(technician))
-}
-
-pub fn check_parameters(request: Request, is_known: fn(Str) -> Bool) {
-  (_, query_string) = request.target().cut('?')
-  for parameter in url.parse_query(query_string else "") {
-    if not is_known(parameter.name) {
-      fail error.with_field(error.bad_request("isn't a parameter of this route"), parameter.name)
-    }
-  }
 }
 
 // Returns the shifts that a search with this filter would list, in no order.
@@ -102,6 +84,7 @@ pub fn filtered(technician: Technician, filter: Str) -> sql.Rows<Entry> {
   db_query.build("shifts", read_filter(filter), [], _ => shift_table(technician)).rows<Entry>()
 }
 
+// A mistaken filter is refused, since its answer would pass for the right one.
 fn read_filter(text: Str) -> Filter {
   filter = if text.is_blank() { filters.everything() } else { filters.parse(text) }
   check_lookups(filter)
@@ -134,16 +117,15 @@ fn check_lookup(field: Str, value: filters.Value) {
 fn list(
   technician: Technician,
   edit tx: Tx,
-  request: Request,
   search: Search,
   paging: owned.Wanted<500>,
 ) -> Page<Entry> {
-  search.query(technician, request, ["limit", "after"]).page_in<Entry>(edit tx, paging.page())
+  search.query(technician).page_in<Entry>(edit tx, paging.page())
 }
 
 data Counts is Json, Row { flare: Int, tie_up: Int, harsh: Int, normal: Int, total: Int }
 
-fn count(technician: Technician, edit tx: Tx, request: Request, search: Search) -> Counts {
+fn count(technician: Technician, edit tx: Tx, search: Search) -> Counts {
   row.required(tx.one<Counts>("""
     select
       count(*) filter (where verdict = 'flare') as flare,
@@ -151,16 +133,16 @@ fn count(technician: Technician, edit tx: Tx, request: Request, search: Search) 
       count(*) filter (where verdict = 'harsh') as harsh,
       count(*) filter (where verdict = 'normal') as normal,
       count(*) as total
-    from {search.query(technician, request).rows<Entry>()}
+    from {search.query(technician).rows<Entry>()}
     """))
 }
 
 // The sheet is built in memory, so that a client gets all of it or an error, and never a part.
 const max_export_rows = 100_000
 
-fn export_sheet(technician: Technician, request: Request, search: Search) -> http.Response {
+fn export_sheet(technician: Technician, search: Search) -> http.Response {
   var sheet = new_sheet(), row_count = 0
-  db.each_batch(search.query(technician, request).select<Entry>(), entries => {
+  db.each_batch(search.query(technician).select<Entry>(), entries => {
     row_count += entries.size
     if row_count > max_export_rows {
       fail error.new(
