@@ -1,7 +1,9 @@
 import server/scenarios { Reply, TestClient }
 import ./accounts { admin, signed_in }
+import ./claims { claim_of }
 import ./dealers { hire, new_dealer, technician }
 import ./gear_pairs { calibration }
+import ./parameters { with_two_flares }
 import ./uploads { log_of, sedan, upshift, with_bounds }
 
 with scenarios
@@ -114,6 +116,46 @@ test "a filter that looks for an impossible verdict or VIN is refused" {
         expect ann.get("{path}?filter={filter.percent_encode()}").status() == 200
       }
     }
+  })
+}
+
+test "a filter that takes engaged_at for a whole day is refused, and points to date" {
+  with_two_flares((ann, _) => {
+    for filter in [
+      "engaged_at >= 2027-01-04 and engaged_at <= 2027-01-05",
+      "engaged_at = 2027-01-05",
+      "engaged_at != 2027-01-05",
+      "engaged_at in (2027-01-05)",
+      "not (engaged_at > 2027-01-04)",
+      "2027-01-05 >= engaged_at",
+    ] {
+      searches = search_paths.map(path => ann.get("{path}?filter={filter.percent_encode()}"))
+      for refused in searches + [ann.post("/claims", claim_of(filter))] {
+        expect refused.status() == 400 and refused.text_at("error").contains("date")
+      }
+    }
+
+    expect ann.get("/claims").int_at("items.size") == 0
+  })
+}
+
+test "engaged_at may be before a day or from one on, and be compared with a time in any way" {
+  cases: [(Str, Str)] = [
+    ("engaged_at < 2027-01-05", "2027-01-04"),
+    ("2027-01-05 > engaged_at", "2027-01-04"),
+    ("engaged_at >= 2027-01-05", "2027-01-05"),
+    ("engaged_at <= 2027-01-05T00:00:00Z", "2027-01-04"),
+    ("engaged_at <= 2027-01-05T23:59:59Z", "2027-01-04 2027-01-05"),
+  ]
+
+  with_two_flares((ann, _) => {
+    for (filter, dates) in cases {
+      page = ann.get("/shifts?sort=date&filter={filter.percent_encode()}")
+      expect json.decode<Listed>(page.body).items.map(entry => "{entry.date}").join(" ") == dates
+    }
+
+    filed = ann.post("/claims", claim_of("date >= 2027-01-04 and date <= 2027-01-05"))
+    expect filed.int_at("counts.flare") == 2
   })
 }
 
