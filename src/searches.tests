@@ -10,6 +10,7 @@ import ./dealers { technician }
 import ./gear_pairs { calibration }
 import ./measurement { Shift }
 import ./model { Listed }
+import ./parameters { with_two_flares }
 import ./uploads { log_of, sedan, upshift, with_bounds }
 import ./verdicts { search_paths }
 
@@ -318,6 +319,48 @@ test "a filter is refused exactly if it looks, anywhere, for a text that its fie
   with_bounds(() => {
     ann = technician("ann")
     for lookup in lookups { check_lookup(ann, lookup) }
+  })
+}
+
+// Each way to compare $field with a day. The `date` field is a day too.
+fn day_comparisons() -> List<Text> {
+  var patterns: List<Text> = [
+    "$field in (2027-01-05)",
+    "$field in (2027-01-01T09:00:00Z, 2027-01-05)",
+    "$field not in (2027-01-05, 2027-01-01T09:00:00Z)",
+  ]
+
+  for symbol in ["=", "!=", "<", "<=", ">", ">="] {
+    for day in ["2027-01-05", "date"] {
+      patterns += ["$field {symbol} {day}", "{day} {symbol} `$field`"]
+    }
+  }
+
+  patterns
+}
+
+// A day stands for its first moment, so only "before it" and "from it on" mean what they seem to.
+test "engaged_at and a day give what date would, or else are refused, anywhere in a filter" (
+  wrappers: Wrappers,
+) {
+  set_time_limit(5m)
+  with_two_flares((ann, _) => {
+    for pattern in day_comparisons() {
+      var filter = copy pattern
+      for wrapper in wrappers { filter = wrapper.pattern.replace("$", filter) }
+      for path in search_paths {
+        [by_time, by_date] = ["engaged_at", "date"].map(field => {
+          ann.get("{path}?filter={filter.replace("$field", field).percent_encode()}")
+        }) else panic("there are two")
+
+        expect by_date.status() == 200
+        if ["$field < ", "$field >= ", " > `", " <= `"].any(part => pattern.contains(part)) {
+          expect by_time.status() == 200 and by_time.body == by_date.body
+        } else {
+          expect by_time.status() == 400 and by_time.text_at("error").contains("date")
+        }
+      }
+    }
   })
 }
 
