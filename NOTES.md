@@ -58,6 +58,7 @@
 - Any of a dealer's technicians may withdraw any of its logs, unless a claim holds one of its shifts.
 - The 400 for a mistaken search names the unknown parameter, or lists the four verdicts. Comparisons
   such as `contains`, `like` and `<` take any text.
+- The field `date` counts as a day that has no time, so `engaged_at = date` gets 400 too.
 - A parameter that a route doesn't take gets its 400 after a stranger's 401 and the 403 on a staff
   route, but before staff's 403 on a technician's route, and before a missing row's 404.
 - An export puts `'` before a VIN that a spreadsheet would take for a number.

@@ -115,6 +115,10 @@ and a `sort` such as `vin,-date`, where a minus sign means descending. For anoth
 400 if it compares `verdict` by `=`, `!=` or `in` with a text that isn't a verdict's name, or `vin`
 with one that isn't 17 capital letters and digits.
 
+For whole days, filter by `date`. Comparing `engaged_at` with a day that has no time gets 400 for `=`,
+`!=`, `in`, `<=` and `>`, whichever way round they're written. `engaged_at <` and `engaged_at >=` a day
+go by its midnight in UTC.
+
 The lists of dealers and technicians take `limit` and `after` too. On every route but `/healthz`, a
 query parameter that the route doesn't take gets 400, which names it.
 

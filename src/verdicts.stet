@@ -1,7 +1,7 @@
 // Technicians list, count and export their dealer's verdicts. All three run the same query.
 import csv { Csv }
 import error
-import filters { Filter }
+import filters { Comparison, Filter, Operand }
 import json { Json }
 import sql { Row }
 import time { Date }
@@ -87,24 +87,49 @@ pub fn filtered(technician: Technician, filter: Str) -> sql.Rows<Entry> {
 // A mistaken filter is refused, since its answer would pass for the right one.
 fn read_filter(text: Str) -> Filter {
   filter = if text.is_blank() { filters.everything() } else { filters.parse(text) }
-  check_lookups(filter)
+  check_parts(filter)
   filter
 }
 
-// Fails if any part of the filter tests a field for equality with a text that it can't have.
-fn check_lookups(filter: Filter) {
+fn check_parts(filter: Filter) {
   match filter {
-    :all_of(parts) | :any_of(parts) | :none_of(parts) => for part in parts { check_lookups(part) }
-    :compare(:field(field), :equal, :value(value))
-      | :compare(:value(value), :equal, :field(field)) => check_lookup(field.text, value)
-    :one_of(:field(field), values) => for value in values { check_lookup(field.text, value) }
-    :compare(_, _, _) | :one_of(_, _) | :is_null(_) => {}
+    :all_of(parts) | :any_of(parts) | :none_of(parts) => for part in parts { check_parts(part) }
+    :compare(left, comparison, right) => {
+      check_comparison(left, comparison, right)
+      check_comparison(right, mirrored(comparison), left)
+    }
+    :one_of(operand, values) => for value in values {
+      check_comparison(operand, :equal, :value(value))
+    }
+    :is_null(_) => {}
     :exists(_, _) => {}  // A shift has no relations, so the library refuses this.
   }
 }
 
-fn check_lookup(field: Str, value: filters.Value) {
-  :text(text) = value else return
+// The same comparison, with its sides swapped.
+table mirrored(comparison: Comparison) -> Comparison {
+  :less     => :greater
+  :at_most  => :at_least
+  :greater  => :less
+  :at_least => :at_most
+  else      => comparison
+}
+
+fn check_comparison(left: Operand, comparison: Comparison, right: Operand) {
+  :field(field) = left else return
+  if comparison == :equal and right is :value(:text(text)) { check_lookup(field.text, text) }
+
+  // A day stands for its first moment, so these would leave out the rest of it.
+  is_day = right is :value(:date(_)) | :field(filters.Name { text: "date", .. })
+  if field.text == "engaged_at" and is_day and comparison is :equal | :at_most | :greater {
+    fail error.bad_request(
+      "engaged_at is a time. To compare whole days, use date, as in date <= 2027-01-05."
+    )
+  }
+}
+
+// Fails if the field can't have this text.
+fn check_lookup(field: Str, text: Str) {
   if field == "verdict" and Verdict.from_name(text) is none {
     fail error.bad_request("A verdict is one of flare, tie_up, harsh and normal.")
   }
