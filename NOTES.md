@@ -1,10 +1,7 @@
 # Notes
 
 ## Open questions about the spec
-- Should a technician's `earlier_claims` count other dealers' claims? Its ticket counts every claim for
-  the VIN, but that would tell a dealer that the vehicle was claimed for elsewhere, which rule 1
-  forbids. So a technician's number counts their own dealer's claims, and staff's counts every
-  dealer's. The two differ for a vehicle that several dealers have claimed for.
+None.
 
 ## Rules that must always hold
 1. No dealer ever sees another dealer's vehicles, in a list, a count or an export. No reply to a
