@@ -1,7 +1,9 @@
 # Notes
 
 ## Open questions about the spec
-None.
+- Should an account's unfinished uploads be capped? Rule 18 has one gap. If a thief has sent enough of
+  them to fill a quarter of the server's memory, the owner's next large upload waits about ten seconds.
+  Her other requests don't wait. A cap would close that, but could refuse an honest batch of uploads.
 
 ## Rules that must always hold
 1. No dealer ever sees another dealer's vehicles, in a list, a count or an export. No reply to a

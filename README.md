@@ -193,7 +193,7 @@ The list takes `status`, `vin`, `limit` and `after`. Anything else, or an imposs
 - No shift is blamed for slip from before the previous one in its log released, or after the next
   engaged. Such a log gets no verdicts.
 - A shift that ends more than twice its tolerance too fast is a flare, or its log gets no verdicts.
-- Nor does a log with a gear pair whose bounds or ratio are missing, and every other log does.
+- A log also gets none if a gear pair's bounds or ratio are missing. Every other log gets its verdicts.
 - A shift's `engaged_at` is exactly `started_at` plus its `engaged_ms`, and no two of a log's shifts
   get the same one.
 - The log's clutch times are all in order. At each moment from a shift's first sample to its last,
@@ -265,7 +265,8 @@ nothing, or that a valid one succeeds.
   src/parameters.tests sends unknown parameters to each route, including any that's added later.
 - One account's slow requests don't take all of the database's connections. Five accounts' can.
 - An ended session's unfinished requests keep nobody waiting, and save nothing. src/turns.tests tries
-  each route, and test/largest.py leaves 600 uploads unfinished.
+  each route, and test/largest.py leaves 600 uploads unfinished. Filling the memory for bodies was only
+  tried by hand.
 - Uploads take about as long with 21 million shifts in the network as on a new database.
   slow/large_network.py times that. It takes about ten minutes, so it's only run by hand.
 - Signing in, and what's only for staff.
