@@ -175,9 +175,12 @@ The list takes `status`, `vin`, `limit` and `after`. Anything else, or an imposs
 - Bodies that are still arriving share a quarter of the server's memory. If one account's fill that,
   its next large upload waits about ten seconds for the slowest to be cut off. Other accounts' don't.
 - Ending a session doesn't stop a slow search that it has already begun, which can keep its turn for up
-  to 30 seconds.
+  to 30 seconds. A read that's waiting its turn is still answered after its session ends.
+- One repair order can be approved twice, in two claims that have different shifts.
 - Claims are written one at a time across the network, and the largest takes about half a second. If
   the database is so busy that one takes several seconds, it can get 503, and nothing of it is saved.
+  Other dealers' filings can also get a filing 503, if its filter is slow.
+- No route removes a staff account. A new `ADMIN_NAME` adds another, and the old one still works.
 - No route shows staff a verdict that was never claimed. But they choose a new technician's first
   password, so they could add an account for themselves at any dealer.
 
