@@ -1,12 +1,10 @@
 import server/access_test { Customer }
 import server/request_search { Seed }
 import server/scenarios
-import ./accounts { admin, signed_in }
-import ./claims { claim_of }
-import ./database { save_again }
-import ./dealers { hire, new_dealer }
-import ./gear_pairs { calibration }
-import ./uploads { log_of, upshift, with_bounds }
+import ./helpers {
+  admin, calibration, claim_of, hire, log_of, new_dealer, save_again, signed_in, upshift,
+  with_bounds,
+}
 
 with scenarios
 

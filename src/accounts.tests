@@ -1,18 +1,7 @@
-import json
-import server/scenarios { Reply, TestClient, anonymous, as_user }
-import ./main { with_server }
+import server/scenarios { as_user }
+import ./helpers { admin, try_login, with_server }
 
 with scenarios
-
-pub fn try_login(name: Str, password: Str) -> Reply {
-  anonymous().post("/login", json.object().put("name", name).put("password", password).finish())
-}
-
-pub fn signed_in(name: Str) -> TestClient {
-  as_user(name).with_login(try_login(name, "{name}'s password"))
-}
-
-pub fn admin() -> TestClient { signed_in("admin") }
 
 test "signing in takes the right name and password" {
   with_server(() => {

@@ -4,15 +4,12 @@ import tasks
 import time
 import server/scenarios { Reply, TestClient, anonymous, wait }
 import server/test_db
-import ./accounts { admin, signed_in }
-import ./dealers { hire, new_dealer }
-import ./gear_pairs { calibration }
-import ./model { Listed }
-import ./uploads { log_of, sedan, upshift, with_bounds }
+import ./helpers {
+  Closing, Listed, admin, calibration, claim_of, hire, log_of, new_dealer, path_of, sedan, sheet_of,
+  signed_in, upshift, van, with_bounds,
+}
 
 with scenarios
-
-pub const van: Str = "2FMDK3GC4BBA00001"
 
 // Ann and Amy work for North Motors, and Sam for South Motors. The logs are North's.
 data Network {
@@ -52,28 +49,10 @@ fn with_network(scene: fn(Network)) {
   })
 }
 
-pub fn claim_of(
-  filter: Str? = "date = 2027-01-05",
-  vin: Str = sedan,
-  repair_order: Str = "RO-1",
-  complaint: Str = "Slips from first to second",
-) -> Text {
-  body = json.object().put("vin", vin).put("repair_order", repair_order).put("complaint", complaint)
-  if filter is some(text) { body.put("filter", text).finish() } else { body.finish() }
-}
-
 fn outcome(reply: Reply) -> (Int, Text) { (reply.status(), reply.text_at("code")) }
 
 fn total(client: TestClient, filter: Str) -> Int {
   client.get("/shifts/counts?filter={filter.percent_encode()}").int_at("total")
-}
-
-pub fn path_of(filed: Reply) -> Text { "/claims/{filed.text_at("id")}" }
-
-pub fn sheet_of(client: TestClient, filed: Reply) -> Text {
-  sheet = client.get("{path_of(filed)}/shifts.csv")
-  expect sheet.status() == 200
-  sheet.body
 }
 
 fn is_just_now(text: Str) -> Bool { time.parse(text) is some(at) and 0s <= Clock.now() - at < 1s }
@@ -279,16 +258,6 @@ test "a claim stays as it was through a new upload, new bounds and the removal o
 }
 
 // ## Closing
-
-pub table Closing | status: Str | is_for_staff: Bool | body: Str {
-  approve         | "approved"  | true               | ""
-  reject          | "rejected"  | true               | `{"reason":"No road test"}`
-  cancel          | "cancelled" | false              | ""
-}
-
-pub fn Closing.send(self, client: TestClient, id: Str) -> Reply {
-  client.post("/claims/{id}/{@name}", @body)
-}
 
 // Closes the claim as staff or as Amy, whichever may.
 fn Network.close(self, closing: Closing, filed: Reply) -> Reply {

@@ -2,10 +2,9 @@
 import sql
 import server/scenarios { TestClient }
 import server/test_db
-import ./dealers { technician }
 import ./diagnosis { Bounds, Durations, Verdict }
+import ./helpers { log_of, refusal_of, sedan, technician, upshift, with_bounds }
 import ./main
-import ./uploads { log_of, sedan, upshift, with_bounds }
 
 with scenarios
 
@@ -15,34 +14,6 @@ fn with_log(scene: fn()) {
     expect technician("ann").post("/logs", log_of([upshift(1), upshift(2)])).status() == 201
     scene()
   })
-}
-
-// Returns why the database refused the statement, or none if it didn't.
-fn refusal_of(statement: sql.Statement) -> Text? {
-  with db.Pool = db.new_pool(), db.Db = test_db.of_scene() {
-    db.transaction(tx => tx.execute(statement)) catch failure { return "{failure.detail()}" }
-  }
-
-  none
-}
-
-// Saves a log again, a microsecond later and under any VIN, as only an earlier release would have.
-// It's only for reading, so its row leaves out the times that would keep uploads away from it.
-pub fn save_again(log_id: Str, vin: Str) {
-  expect refusal_of("""
-    with added as (
-      insert into log (dealer_id, uploaded_at, vin, torque_phases)
-      select dealer_id, now(), {vin}, tstzmultirange() from log where id::text = {log_id}
-      returning id)
-    insert into shift (dealer_id, log_id, vin, engaged_at, from_gear, to_gear, slip_ms,
-      torque_phase_ms, verdict, ratio, tolerance_rpm,
-      max_slip_ms, min_torque_phase_ms, max_torque_phase_ms)
-    select dealer_id, added.id, {vin}, engaged_at + interval '1 microsecond', from_gear, to_gear,
-      slip_ms, torque_phase_ms, verdict, ratio, tolerance_rpm,
-      max_slip_ms, min_torque_phase_ms, max_torque_phase_ms
-    from shift, added where log_id::text = {log_id}
-    """)
-    is none
 }
 
 fn is_refused_by(rule: Str, statement: sql.Statement) -> Bool {

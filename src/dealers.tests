@@ -1,26 +1,7 @@
-import json
-import server/scenarios { Reply, TestClient }
-import ./accounts { admin, signed_in, try_login }
-import ./gear_pairs
-import ./main { with_server }
+import server/scenarios
+import ./helpers { admin, calibration, hire, new_dealer, signed_in, try_login, with_server }
 
 with scenarios
-
-// Returns the path of the new dealer's technicians.
-pub fn new_dealer(name: Str) -> Text {
-  id = admin().post("/dealers", json.object().put("name", name).finish()).text_at("id")
-  "/dealers/{id}/technicians"
-}
-
-pub fn hire(path: Str, name: Str) -> Reply {
-  admin().post(path, json.object().put("name", name).put("password", "{name}'s password").finish())
-}
-
-// Returns a technician of a new dealer.
-pub fn technician(name: Str) -> TestClient {
-  expect hire(new_dealer("{name}'s garage"), name).status() == 201
-  signed_in(name)
-}
 
 test "staff add dealers, whose names differ" {
   with_server(() => {
@@ -52,7 +33,7 @@ test "a technician can't do staff's work" {
     id = hire(north, "ann").text_at("id")
     ann = signed_in("ann")
     expect ann.get("/gear-pairs").status() == 200
-    expect ann.put("/gear-pairs/1/2", gear_pairs.calibration()).status() == 403
+    expect ann.put("/gear-pairs/1/2", calibration()).status() == 403
     expect ann.post("/dealers", `{"name":"Mine"}`).status() == 403
     expect ann.get("/dealers").status() == 403 and ann.get(north).status() == 403
     expect ann.post(north, `{"name":"bo","password":"bo's password"}`).status() == 403

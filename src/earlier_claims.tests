@@ -1,38 +1,12 @@
 // How often a claim's vehicle was claimed for before.
-import json
 import tasks
 import server/scenarios { Reply, TestClient }
-import ./accounts { admin, signed_in }
-import ./claims { Closing, claim_of, path_of, sheet_of, van }
-import ./dealers { hire, new_dealer, technician }
-import ./uploads { log_of, sedan, upshift, with_bounds }
+import ./helpers {
+  Closing, admin, file_day, hire, listed, new_dealer, path_of, sheet_of, shown, signed_in,
+  technician, upload_flare, van, with_bounds,
+}
 
 with scenarios
-
-// Uploads a flare on that day of January, and returns its log's path.
-pub fn upload_flare(client: TestClient, day: Int, vin: Str = sedan) -> Text {
-  log = log_of([upshift(1, 80)], vin, "2027-01-{day.zero_pad(2)}T09:30:00Z")
-  "/logs/{client.post("/logs", log).text_at("id")}"
-}
-
-pub fn file_day(client: TestClient, day: Int, vin: Str = sedan) -> Reply {
-  client.post("/claims", claim_of("date = 2027-01-{day.zero_pad(2)}", vin))
-}
-
-pub fn shown(reply: Reply) -> Int { reply.int_at("earlier_claims") }
-
-// Returns what the claims show on all of the list's pages.
-pub fn listed(client: TestClient, query: Str = "") -> List<Int> {
-  var page = client.get("/claims?{query}"), counts = List<Int>()
-  loop {
-    counts += List.filled_by(
-      page.int_at("items.size"),
-      i => page.int_at("items.{i}.earlier_claims"),
-    )
-    next = json.parse(page.body).at("next").opt_text() else return counts
-    page = client.get("/claims?{query}&after={next}")
-  }
-}
 
 fn close(client: TestClient, closing: Closing, filed: Reply) -> Reply {
   closed = closing.send(client, filed.text_at("id"))

@@ -1,22 +1,7 @@
 import server/scenarios { anonymous }
-import ./accounts { admin }
-import ./main { with_server }
+import ./helpers { admin, calibration, with_server }
 
 with scenarios
-
-pub fn calibration(
-  ratio: Str = "2.5",
-  tolerance_rpm: Int = 50,
-  max_slip_ms: Int = 50,
-  torque_phase_ms: (Int, Int) = (80, 250),
-  gear: Str = "old_gear",
-) -> Text {
-  """
-    \{"{gear}": \{"ratio": {ratio}, "tolerance_rpm": {tolerance_rpm}},
-    "bounds": \{"max_slip_ms": {max_slip_ms},
-    "min_torque_phase_ms": {torque_phase_ms.0}, "max_torque_phase_ms": {torque_phase_ms.1}}}
-    """
-}
 
 test "staff set a gear pair's bounds, and can replace them" {
   with_server(() => {

@@ -1,19 +1,6 @@
 // At 1,000 rpm out, this allows 2,550 rpm in.
 const limit = SpeedLimit { ratio: 2.5, tolerance_rpm: 50 }
 
-// Each speed is a time and the input's rpm. It's sampled again every 300 ms until the next.
-pub fn sampled(speeds: [(Int, Int)]) -> List<Sample> {
-  var samples = List<Sample>()
-  for i, (start_ms, input_rpm) in speeds {
-    end_ms = if i + 1 < speeds.size { speeds[i + 1].0 } else { start_ms + 1 }
-    for at_ms in start_ms..end_ms by 300 {
-      samples.push(Sample { at_ms, input_rpm, output_rpm: 1000 })
-    }
-  }
-
-  samples
-}
-
 // The clutches engage at 100 ms and release at 250 ms. Each speed is a time and the input's rpm.
 fn slip_of(from_gear: Gear, to_gear: Gear, speeds: [(Milliseconds, Rpm)]) -> Int {
   samples = speeds.map(((at_ms, input_rpm)) => Sample { at_ms, input_rpm, output_rpm: 1000 })

@@ -1,14 +1,13 @@
 // Runs generated actions on the server and on a plain list of rows, and compares them after each.
 // The model is written from README.md and NOTES.md, and calls none of the program's own code.
-import csv { Csv }
+import csv
 import json { Json }
 import tasks
 import server/scenarios { TestClient, kill, start, wait }
-import ./accounts { admin, signed_in }
-import ./claims { Closing, claim_of }
-import ./dealers { hire, new_dealer, technician }
-import ./gear_pairs { calibration }
-import ./main { with_server }
+import ./helpers {
+  Closing, Listed, Ratio, admin, calibration, claim_of, hire, new_dealer, signed_in, technician,
+  with_server,
+}
 
 with scenarios
 
@@ -129,26 +128,6 @@ fn Upload.sent_with(self, flaw: Flaw) -> SentLog {
 }
 
 // ## The model
-
-pub type Ratio = Decimal(4)
-
-pub data Listed is Csv, Json {
-  vin: Text,
-  date: Text,
-  engaged_at: Moment,
-  from_gear: Int,
-  to_gear: Int,
-  verdict: Text,
-  slip_ms: Int,
-  torque_phase_ms: Int,
-  max_slip_ms: Int,
-  min_torque_phase_ms: Int,
-  max_torque_phase_ms: Int,
-  ratio: Ratio,
-  tolerance_rpm: Int,
-  log_id: Text,
-  claim_id: Text? = none,
-}
 
 fn expected_row(log: SentLog, shift: SentShift, stored: Stored) -> Listed {
   allowed_rpm = 2000 + 100 * stored.ratio_step + 100 * stored.tolerance_step

@@ -1,24 +1,10 @@
 // Query parameters that a route doesn't take.
-import server/scenarios { Reply, TestClient, anonymous, fill_in_path, served_routes }
-import ./accounts { admin }
-import ./claims { claim_of, path_of }
-import ./dealers { new_dealer, technician }
-import ./uploads { log_of, readme_flare, sedan, with_bounds }
+import server/scenarios { Reply, anonymous, fill_in_path, served_routes }
+import ./helpers {
+  admin, claim_of, new_dealer, path_of, sedan, technician, with_bounds, with_two_flares,
+}
 
 with scenarios
-
-// The sedan has a flare on the 4th and another on the 5th. The scene gets the path of the 5th's
-// log.
-pub fn with_two_flares(scene: fn(TestClient, Text)) {
-  with_bounds(() => {
-    ann = technician("ann")
-    ids = [4, 5].map(day => {
-      ann.post("/logs", log_of([readme_flare()], sedan, "2027-01-0{day}T09:30:00Z")).text_at("id")
-    })
-
-    scene(ann, "/logs/{ids[1]}")
-  })
-}
 
 fn is_refused_for(reply: Reply, name: Str) -> Bool {
   reply.status() == 400 and reply.text_at("field") == name

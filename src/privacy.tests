@@ -5,10 +5,10 @@
 import json
 import server/scenarios { TestClient, anonymous }
 import server/two_worlds
-import ./accounts { admin }
-import ./claims { Closing, claim_of }
-import ./dealers { technician }
-import ./uploads { log_of, sedan, two_sample_upshift, upshift, with_bounds }
+import ./helpers {
+  Closing, admin, claim_of, hire, log_of, new_dealer, sedan, signed_in, technician,
+  two_sample_upshift, upshift, with_bounds,
+}
 
 with scenarios
 
@@ -159,9 +159,9 @@ test "a claim shows staff nothing of the shifts that it didn't take" {
 
 test "a technician who moves to another dealer can't repeat a key to see the old one's verdicts" {
   with_bounds(() => {
-    north = dealers.new_dealer("North")
-    id = dealers.hire(north, "ann").text_at("id")
-    at_north = accounts.signed_in("ann").with_header("idempotency-key", "k")
+    north = new_dealer("North")
+    id = hire(north, "ann").text_at("id")
+    at_north = signed_in("ann").with_header("idempotency-key", "k")
     first = at_north.post("/logs", anns_log())
     expect admin().delete("{north}/{id}").status() == 204
     expect at_north.post("/logs", anns_log()).status() == 401

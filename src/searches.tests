@@ -3,16 +3,11 @@
 import csv
 import json
 import server/scenarios { TestClient }
-import ./accounts { admin }
-import ./claims { claim_of }
-import ./database { save_again }
-import ./dealers { technician }
-import ./gear_pairs { calibration }
+import ./helpers {
+  Listed, admin, calibration, claim_of, log_of, save_again, search_paths, sedan, technician,
+  upshift, with_bounds, with_two_flares,
+}
 import ./measurement { Shift }
-import ./model { Listed }
-import ./parameters { with_two_flares }
-import ./uploads { log_of, sedan, upshift, with_bounds }
-import ./verdicts { search_paths }
 
 with scenarios
 

@@ -1,5 +1,6 @@
 import ./diagnosis { Milliseconds }
-import ./measurement { Ratio, sampled }
+import ./helpers { sampled }
+import ./measurement { Ratio }
 
 // The input shaft runs at twice the output's speed throughout.
 fn upshift(from_gear: Gear, engaged_ms: Milliseconds, released_ms: Milliseconds) -> Shift {

@@ -3,9 +3,7 @@ import tasks
 import server/db
 import server/scenarios { Reply, TestClient, as_user, fill_in_path, served_routes, set_peer, wait }
 import server/test_db
-import ./accounts { admin, signed_in, try_login }
-import ./dealers { technician }
-import ./uploads { log_of, upshift, with_bounds }
+import ./helpers { admin, log_of, signed_in, technician, try_login, upshift, with_bounds }
 
 with scenarios
 

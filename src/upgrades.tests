@@ -4,14 +4,12 @@ import json
 import sql
 import server/scenarios { TestClient }
 import server/test_db
-import ./accounts { admin, signed_in }
-import ./claims { Closing, claim_of, van }
 import ./database
-import ./dealers { hire }
-import ./earlier_claims { file_day, listed, shown, upload_flare }
-import ./gear_pairs { calibration }
+import ./helpers {
+  Closing, admin, admin_settings, calibration, claim_of, file_day, hire, listed, log_of,
+  racing_downshift, sedan, shown, signed_in, upload_flare, upshift, van,
+}
 import ./main
-import ./uploads { log_of, racing_downshift, sedan, upshift }
 
 with scenarios
 
@@ -43,7 +41,7 @@ const old_rows: [Sql] = [
 // The scene gets a technician of the dealer that has those rows.
 fn with_old_rows(scene: fn(TestClient)) {
   old_steps = database.Migrations.steps[..11]
-  test_db.run(main.main, old_steps, settings: main.admin_settings, inserts: old_rows, () => {
+  test_db.run(main.main, old_steps, settings: admin_settings, inserts: old_rows, () => {
     dealer_id = admin().get("/dealers").text_at("items.0.id")
     expect hire("/dealers/{dealer_id}/technicians", "ann").status() == 201
     scene(signed_in("ann"))
@@ -145,7 +143,7 @@ const old_claims: [Sql] = [
 // The scene gets a technician of North, and one of South.
 fn with_old_claims(scene: fn(TestClient, TestClient)) {
   old_steps = database.Migrations.steps[..24]
-  test_db.run(main.main, old_steps, settings: main.admin_settings, inserts: old_claims, () => {
+  test_db.run(main.main, old_steps, settings: admin_settings, inserts: old_claims, () => {
     dealers = admin().get("/dealers")
     for i, name in ["ann", "sam"] {
       expect hire("/dealers/{dealers.text_at("items.{i}.id")}/technicians", name).status() == 201

@@ -1,71 +1,13 @@
 import tasks
 import server/scenarios { Reply, TestClient, anonymous }
 import server/test_db
-import ./accounts { admin, signed_in }
-import ./dealers { hire, new_dealer, technician }
-import ./gear_pairs { calibration }
-import ./main { with_server }
-import ./measurement { Gear, Sample, Shift, sampled }
+import ./helpers {
+  admin, calibration, hire, log_of, new_dealer, racing_downshift, readme_flare, recorded, sampled,
+  sedan, signed_in, technician, two_sample_upshift, upshift, with_bounds, with_server,
+}
+import ./measurement { Gear, Sample, Shift }
 
 with scenarios
-
-pub const sedan: Str = "1HGCM82633A004352"
-
-// Starts a server that has the same bounds for shifts from 1 to 2, and from 2 to 3.
-pub fn with_bounds(scene: fn()) {
-  with_server(() => {
-    staff = admin()
-    for pair in ["1/2", "2/3"] {
-      expect staff.put("/gear-pairs/{pair}", calibration()).status() == 204
-    }
-
-    scene()
-  })
-}
-
-// An upshift with these durations, which engages `second` seconds into its log.
-pub fn upshift(
-  second: Int,
-  slip_ms: Int = 0,
-  torque_phase_ms: Int = 150,
-  from_gear: Gear = 1,
-) -> Shift {
-  engaged_ms = second * 1000
-  samples = sampled([
-    (engaged_ms, if slip_ms > 0 { 2800 } else { 2500 }),
-    (engaged_ms + max(slip_ms, 1), 2500),
-    (engaged_ms + max(slip_ms + 1, 300), 1500),
-  ])
-
-  Shift {
-    from_gear,
-    to_gear: from_gear + 1,
-    engaged_ms,
-    released_ms: engaged_ms + torque_phase_ms,
-    samples,
-  }
-}
-
-// A normal upshift that has as few samples as are allowed.
-pub fn two_sample_upshift(second: Int) -> Shift {
-  shift = upshift(second)
-  Shift { ..shift, samples: [shift.samples[0], shift.samples[2]] }
-}
-
-// It engages at 1,000 ms and releases at 1,150 ms. Each speed is a time and the input's rpm.
-pub fn recorded(from_gear: Gear, to_gear: Gear, speeds: [(Int, Int)]) -> Shift {
-  samples = speeds.map(((at_ms, input_rpm)) => Sample { at_ms, input_rpm, output_rpm: 1000 })
-  Shift { from_gear, to_gear, engaged_ms: 1000, released_ms: 1150, samples }
-}
-
-// A 2-1 whose input shaft runs at `peak_rpm` for 200 ms, just after the release.
-pub fn racing_downshift(peak_rpm: Int) -> Shift {
-  recorded(2, 1, [(1000, 1500), (1150, 1500), (1200, peak_rpm), (1400, 2500), (1500, 2500)])
-}
-
-pub fn log_of(shifts: [Shift], vin: Str = sedan, started_at: Str = "2027-01-05T09:30:00Z") -> Text {
-  json.object().put("vin", vin).put("started_at", started_at).put("shifts", shifts).finish()
-}
 
 fn saved_shifts() -> Int { test_db.rows("select verdict from shift").size }
 
@@ -331,10 +273,6 @@ test "a shift can't get a second verdict, even from a log that starts at another
     expect ann.post("/logs", overlapping).status() == 409
     expect saved_shifts() == 1 and test_db.rows("select id from log").size == 1
   })
-}
-
-pub fn readme_flare() -> Shift {
-  recorded(1, 2, [(1000, 2500), (1050, 2800), (1130, 2400), (1400, 1500)])
 }
 
 fn readme_log(start: Str, vin: Str = sedan) -> Text {

@@ -1,14 +1,10 @@
 import server/scenarios { Reply, TestClient }
-import ./accounts { admin, signed_in }
-import ./claims { claim_of }
-import ./dealers { hire, new_dealer, technician }
-import ./gear_pairs { calibration }
-import ./parameters { with_two_flares }
-import ./uploads { log_of, sedan, upshift, with_bounds }
+import ./helpers {
+  admin, calibration, claim_of, hire, log_of, new_dealer, search_paths, sedan, signed_in,
+  technician, upshift, van, with_bounds, with_two_flares,
+}
 
 with scenarios
-
-const van: Str = "2FMDK3GC4BBA00001"
 
 // Runs a scene with a technician whose dealer has five shifts, which their slips of 1 to 60 ms tell
 // apart. Another dealer has a shift of the same sedan, with a slip of 777 ms.
@@ -77,8 +73,6 @@ test "verdicts are filtered by vehicle, gear pair, date or verdict" {
     }
   })
 }
-
-pub const search_paths: [Str] = ["/shifts", "/shifts/counts", "/shifts.csv"]
 
 test "a parameter that a search doesn't take is refused by name" {
   mistakes: [(Str, Str)] = [

@@ -1,0 +1,262 @@
+// What the tests of more than one file share. A helper that one file needs stays in that file.
+import csv { Csv }
+import json { Json }
+import sql
+import server/db { Schema }
+import server/scenarios { Reply, TestClient, anonymous, as_user }
+import server/test_db
+import ./database
+import ./main
+import ./measurement { Gear, Sample, Shift }
+
+// ## Servers
+// A scene runs the real server beside an empty database, on a simulated network and clock.
+
+pub const admin_settings: [Str] = ["ADMIN_NAME=admin", "ADMIN_PASSWORD=admin's password"]
+
+pub fn with_server(scene: fn()) {
+  test_db.run(main.main, database.Migrations.steps, settings: admin_settings, scene)
+}
+
+// Starts a server that has the same bounds for shifts from 1 to 2, and from 2 to 3.
+pub fn with_bounds(scene: fn()) {
+  with_server(() => {
+    staff = admin()
+    for pair in ["1/2", "2/3"] {
+      expect staff.put("/gear-pairs/{pair}", calibration()).status() == 204
+    }
+
+    scene()
+  })
+}
+
+pub fn calibration(
+  ratio: Str = "2.5",
+  tolerance_rpm: Int = 50,
+  max_slip_ms: Int = 50,
+  torque_phase_ms: (Int, Int) = (80, 250),
+  gear: Str = "old_gear",
+) -> Text {
+  """
+    \{"{gear}": \{"ratio": {ratio}, "tolerance_rpm": {tolerance_rpm}},
+    "bounds": \{"max_slip_ms": {max_slip_ms},
+    "min_torque_phase_ms": {torque_phase_ms.0}, "max_torque_phase_ms": {torque_phase_ms.1}}}
+    """
+}
+
+// ## Accounts
+
+pub fn try_login(name: Str, password: Str) -> Reply {
+  anonymous().post("/login", json.object().put("name", name).put("password", password).finish())
+}
+
+pub fn signed_in(name: Str) -> TestClient {
+  as_user(name).with_login(try_login(name, "{name}'s password"))
+}
+
+pub fn admin() -> TestClient { signed_in("admin") }
+
+// Returns the path of the new dealer's technicians.
+pub fn new_dealer(name: Str) -> Text {
+  id = admin().post("/dealers", json.object().put("name", name).finish()).text_at("id")
+  "/dealers/{id}/technicians"
+}
+
+pub fn hire(path: Str, name: Str) -> Reply {
+  admin().post(path, json.object().put("name", name).put("password", "{name}'s password").finish())
+}
+
+// Returns a technician of a new dealer.
+pub fn technician(name: Str) -> TestClient {
+  expect hire(new_dealer("{name}'s garage"), name).status() == 201
+  signed_in(name)
+}
+
+// ## Logs
+
+pub const sedan: Str = "1HGCM82633A004352"
+pub const van: Str = "2FMDK3GC4BBA00001"
+
+// Each speed is a time and the input's rpm. It's sampled again every 300 ms until the next.
+pub fn sampled(speeds: [(Int, Int)]) -> List<Sample> {
+  var samples = List<Sample>()
+  for i, (start_ms, input_rpm) in speeds {
+    end_ms = if i + 1 < speeds.size { speeds[i + 1].0 } else { start_ms + 1 }
+    for at_ms in start_ms..end_ms by 300 {
+      samples.push(Sample { at_ms, input_rpm, output_rpm: 1000 })
+    }
+  }
+
+  samples
+}
+
+// An upshift with these durations, which engages `second` seconds into its log.
+pub fn upshift(
+  second: Int,
+  slip_ms: Int = 0,
+  torque_phase_ms: Int = 150,
+  from_gear: Gear = 1,
+) -> Shift {
+  engaged_ms = second * 1000
+  samples = sampled([
+    (engaged_ms, if slip_ms > 0 { 2800 } else { 2500 }),
+    (engaged_ms + max(slip_ms, 1), 2500),
+    (engaged_ms + max(slip_ms + 1, 300), 1500),
+  ])
+
+  Shift {
+    from_gear,
+    to_gear: from_gear + 1,
+    engaged_ms,
+    released_ms: engaged_ms + torque_phase_ms,
+    samples,
+  }
+}
+
+// A normal upshift that has as few samples as are allowed.
+pub fn two_sample_upshift(second: Int) -> Shift {
+  shift = upshift(second)
+  Shift { ..shift, samples: [shift.samples[0], shift.samples[2]] }
+}
+
+// It engages at 1,000 ms and releases at 1,150 ms. Each speed is a time and the input's rpm.
+pub fn recorded(from_gear: Gear, to_gear: Gear, speeds: [(Int, Int)]) -> Shift {
+  samples = speeds.map(((at_ms, input_rpm)) => Sample { at_ms, input_rpm, output_rpm: 1000 })
+  Shift { from_gear, to_gear, engaged_ms: 1000, released_ms: 1150, samples }
+}
+
+pub fn readme_flare() -> Shift {
+  recorded(1, 2, [(1000, 2500), (1050, 2800), (1130, 2400), (1400, 1500)])
+}
+
+// A 2-1 whose input shaft runs at `peak_rpm` for 200 ms, just after the release.
+pub fn racing_downshift(peak_rpm: Int) -> Shift {
+  recorded(2, 1, [(1000, 1500), (1150, 1500), (1200, peak_rpm), (1400, 2500), (1500, 2500)])
+}
+
+pub fn log_of(shifts: [Shift], vin: Str = sedan, started_at: Str = "2027-01-05T09:30:00Z") -> Text {
+  json.object().put("vin", vin).put("started_at", started_at).put("shifts", shifts).finish()
+}
+
+// Uploads a flare on that day of January, and returns its log's path.
+pub fn upload_flare(client: TestClient, day: Int, vin: Str = sedan) -> Text {
+  log = log_of([upshift(1, 80)], vin, "2027-01-{day.zero_pad(2)}T09:30:00Z")
+  "/logs/{client.post("/logs", log).text_at("id")}"
+}
+
+// The sedan has a flare on the 4th and another on the 5th. The scene gets the path of the 5th's
+// log.
+pub fn with_two_flares(scene: fn(TestClient, Text)) {
+  with_bounds(() => {
+    ann = technician("ann")
+    ids = [4, 5].map(day => {
+      ann.post("/logs", log_of([readme_flare()], sedan, "2027-01-0{day}T09:30:00Z")).text_at("id")
+    })
+
+    scene(ann, "/logs/{ids[1]}")
+  })
+}
+
+// ## Searches
+
+pub const search_paths: [Str] = ["/shifts", "/shifts/counts", "/shifts.csv"]
+
+pub type Ratio = Decimal(4)
+
+// A shift as a list or an export gives it. This shares nothing with the program's own `Entry`.
+pub data Listed is Csv, Json {
+  vin: Text,
+  date: Text,
+  engaged_at: Moment,
+  from_gear: Int,
+  to_gear: Int,
+  verdict: Text,
+  slip_ms: Int,
+  torque_phase_ms: Int,
+  max_slip_ms: Int,
+  min_torque_phase_ms: Int,
+  max_torque_phase_ms: Int,
+  ratio: Ratio,
+  tolerance_rpm: Int,
+  log_id: Text,
+  claim_id: Text? = none,
+}
+
+// ## Warranty claims
+
+pub fn claim_of(
+  filter: Str? = "date = 2027-01-05",
+  vin: Str = sedan,
+  repair_order: Str = "RO-1",
+  complaint: Str = "Slips from first to second",
+) -> Text {
+  body = json.object().put("vin", vin).put("repair_order", repair_order).put("complaint", complaint)
+  if filter is some(text) { body.put("filter", text).finish() } else { body.finish() }
+}
+
+pub fn path_of(filed: Reply) -> Text { "/claims/{filed.text_at("id")}" }
+
+pub fn sheet_of(client: TestClient, filed: Reply) -> Text {
+  sheet = client.get("{path_of(filed)}/shifts.csv")
+  expect sheet.status() == 200
+  sheet.body
+}
+
+pub table Closing | status: Str | is_for_staff: Bool | body: Str {
+  approve         | "approved"  | true               | ""
+  reject          | "rejected"  | true               | `{"reason":"No road test"}`
+  cancel          | "cancelled" | false              | ""
+}
+
+pub fn Closing.send(self, client: TestClient, id: Str) -> Reply {
+  client.post("/claims/{id}/{@name}", @body)
+}
+
+pub fn file_day(client: TestClient, day: Int, vin: Str = sedan) -> Reply {
+  client.post("/claims", claim_of("date = 2027-01-{day.zero_pad(2)}", vin))
+}
+
+pub fn shown(reply: Reply) -> Int { reply.int_at("earlier_claims") }
+
+// Returns what the claims show on all of the list's pages.
+pub fn listed(client: TestClient, query: Str = "") -> List<Int> {
+  var page = client.get("/claims?{query}"), counts = List<Int>()
+  loop {
+    counts += List.filled_by(
+      page.int_at("items.size"),
+      i => page.int_at("items.{i}.earlier_claims"),
+    )
+    next = json.parse(page.body).at("next").opt_text() else return counts
+    page = client.get("/claims?{query}&after={next}")
+  }
+}
+
+// ## The database
+
+// Returns why the database refused the statement, or none if it didn't.
+pub fn refusal_of(statement: sql.Statement) -> Text? {
+  with db.Pool = db.new_pool(), db.Db = test_db.of_scene() {
+    db.transaction(tx => tx.execute(statement)) catch failure { return "{failure.detail()}" }
+  }
+
+  none
+}
+
+// Saves a log again, a microsecond later and under any VIN, as only an earlier release would have.
+// It's only for reading, so its row leaves out the times that would keep uploads away from it.
+pub fn save_again(log_id: Str, vin: Str) {
+  expect refusal_of("""
+    with added as (
+      insert into log (dealer_id, uploaded_at, vin, torque_phases)
+      select dealer_id, now(), {vin}, tstzmultirange() from log where id::text = {log_id}
+      returning id)
+    insert into shift (dealer_id, log_id, vin, engaged_at, from_gear, to_gear, slip_ms,
+      torque_phase_ms, verdict, ratio, tolerance_rpm,
+      max_slip_ms, min_torque_phase_ms, max_torque_phase_ms)
+    select dealer_id, added.id, {vin}, engaged_at + interval '1 microsecond', from_gear, to_gear,
+      slip_ms, torque_phase_ms, verdict, ratio, tolerance_rpm,
+      max_slip_ms, min_torque_phase_ms, max_torque_phase_ms
+    from shift, added where log_id::text = {log_id}
+    """)
+    is none
+}
