@@ -5,47 +5,26 @@ import time
 import server/scenarios { Reply, TestClient, anonymous, wait }
 import server/test_db
 import ./helpers {
-  Closing, Listed, admin, calibration, claim_of, hire, log_of, new_dealer, path_of, sedan, sheet_of,
-  signed_in, upshift, van, with_bounds,
+  Closing, Listed, ListedClaim, Network, calibration, claim_of, log_of, log_on, path_of, read_pages,
+  sedan, sheet_of, unknown_id, upshift, van, with_network,
 }
 
 with scenarios
 
-// Ann and Amy work for North Motors, and Sam for South Motors. The logs are North's.
-data Network {
-  ann: TestClient,
-  amy: TestClient,
-  sam: TestClient,
-  staff: TestClient,
-  anns_account: Text,
-  log_a: Text,  // the sedan's on the 5th, with a flare, a normal shift, a tie-up and a harsh shift
-  log_b: Text,  // the sedan's on the 6th, with a flare
-}
+// North has three logs of the sedan. The 5th's has a flare, a normal shift, a tie-up and a harsh
+// shift, the 6th's a flare, and the 7th's a normal shift. It also has a flare of the van on the
+// 5th. South has its own upload of the first log.
+fn with_logs(scene: fn(Network)) {
+  fifth = log_of([upshift(1, 80), upshift(2), upshift(3, 0, 300), upshift(4, 0, 20)])
+  sixth = log_of([upshift(1, 80)], sedan, "2027-01-06T09:30:00Z")
+  seventh = log_of([upshift(1)], sedan, "2027-01-07T09:30:00Z")
+  with_network(network => {
+    for log in [fifth, sixth, seventh, log_of([upshift(1, 80)], van)] {
+      expect network.ann.post("/logs", log).status() == 201
+    }
 
-// North also has a normal shift of the sedan on the 7th, and a flare of the van on the 5th. South
-// has its own upload of the first log.
-fn with_network(scene: fn(Network)) {
-  with_bounds(() => {
-    north = new_dealer("North Motors")
-    anns_id = hire(north, "ann").text_at("id")
-    _ = (hire(north, "amy"), hire(new_dealer("South Motors"), "sam"))
-    (ann, amy, sam) = (signed_in("ann"), signed_in("amy"), signed_in("sam"))
-    a = log_of([upshift(1, 80), upshift(2), upshift(3, 0, 300), upshift(4, 0, 20)])
-    b = log_of([upshift(1, 80)], sedan, "2027-01-06T09:30:00Z")
-    c = log_of([upshift(1)], sedan, "2027-01-07T09:30:00Z")
-    logs = [a, b, c, log_of([upshift(1, 80)], van)].map(
-      log => "/logs/{ann.post("/logs", log).text_at("id")}"
-    )
-    expect sam.post("/logs", a).status() == 201
-    scene(Network {
-      ann,
-      amy,
-      sam,
-      staff: admin(),
-      anns_account: "{north}/{anns_id}",
-      log_a: logs[0],
-      log_b: logs[1],
-    })
+    expect network.sam.post("/logs", fifth).status() == 201
+    scene(network)
   })
 }
 
@@ -60,7 +39,7 @@ fn is_just_now(text: Str) -> Bool { time.parse(text) is some(at) and 0s <= Clock
 // ## Filing
 
 test "a claim takes the vehicle's matching shifts that aren't normal, and holds them" {
-  with_network(network => {
+  with_logs(network => {
     ann = network.ann
     filed = ann.post("/claims", claim_of())
     id = filed.text_at("id")
@@ -110,7 +89,7 @@ test "a claim that's mistaken or has nothing to take is refused, and saves nothi
     json.object().put("vin", sedan).put("repair_order", "RO-1").finish(),
   ]
 
-  with_network(network => {
+  with_logs(network => {
     for body in mistakes { expect network.ann.post("/claims", body).status() == 400 }
     for body in [claim_of("verdict = 'normal'"), claim_of(vin: "0".repeat(17))] {
       expect outcome(network.ann.post("/claims", body)) == (422, "nothing_to_claim")
@@ -124,7 +103,7 @@ test "a claim that's mistaken or has nothing to take is refused, and saves nothi
 
 test "a claim's limits count characters, and a blank filter is no filter" {
   (repair_order, complaint) = ("é".repeat(40), "🚗".repeat(2000))
-  with_network(network => {
+  with_logs(network => {
     filed = network.ann.post("/claims", claim_of("  ", sedan, repair_order, complaint))
     expect filed.text_at("repair_order") == repair_order and filed.text_at("complaint") == complaint
     expect filed.int_at("counts.total") == 4
@@ -132,7 +111,7 @@ test "a claim's limits count characters, and a blank filter is no filter" {
 }
 
 test "no filter brings another vehicle's shifts into a claim" {
-  with_network(network => {
+  with_logs(network => {
     filed = network.ann.post("/claims", claim_of("vin = '{van}' or from_gear = 1"))
     expect filed.json_at("counts") == `{"flare":2,"tie_up":1,"harsh":1,"total":4}`
     expect total(network.ann, "claim_id != null and vin = '{sedan}'") == 4
@@ -141,7 +120,7 @@ test "no filter brings another vehicle's shifts into a claim" {
 
 test "a filing is saved whole or not at all, whatever fails, and a retry gets its claim" {
   set_time_limit(120s)
-  with_network(network => {
+  with_logs(network => {
     ann = network.ann.with_header("idempotency-key", "k")
     _ = simulate(() => ann.post("/claims", claim_of()))
     claim_count = test_db.rows("select id from claim").size
@@ -156,22 +135,22 @@ test "a filing is saved whole or not at all, whatever fails, and a retry gets it
 // ## Held shifts
 
 test "a log that has a held shift can't be withdrawn, and the refusal names the claim" {
-  with_network(network => {
+  with_logs(network => {
     (ann, sam) = (network.ann, network.sam)
     id = ann.post("/claims", claim_of()).text_at("id")
-    refused = ann.delete(network.log_a)
+    refused = ann.delete(log_on(ann, 5))
     expect outcome(refused) == (409, "claimed") and refused.text_at("error").contains(id)
     expect total(ann, "date = 2027-01-05 and vin = '{sedan}'") == 4
-    expect ann.delete(network.log_b).status() == 204
+    expect ann.delete(log_on(ann, 6)).status() == 204
 
     // None of that shows to another dealer, even with the same shifts.
-    expect sam.delete(network.log_a).status() == 404
-    expect sam.delete("/logs/{sam.get("/shifts").text_at("items.0.log_id")}").status() == 204
+    expect sam.delete(log_on(ann, 5)).status() == 404
+    expect sam.delete(log_on(sam, 5)).status() == 204
   })
 }
 
 test "of two colleagues who file the same claim at once, one gets all of its shifts" {
-  with_network(network => {
+  with_logs(network => {
     senders = [network.ann, network.amy, network.sam]
     replies =
       simulate(only: [], () => tasks.map_index(3, i => senders[i].post("/claims", claim_of())))
@@ -187,12 +166,13 @@ test "of two colleagues who file the same claim at once, one gets all of its shi
 }
 
 test "a log that's claimed and withdrawn at once is either held or gone" {
-  with_network(network => {
+  with_logs(network => {
+    log = log_on(network.ann, 6)
     (filed, withdrawn) = simulate(
       only: [],
       () => tasks.all(
         () => network.ann.post("/claims", claim_of("date = 2027-01-06")),
-        () => network.amy.delete(network.log_b),
+        () => network.amy.delete(log),
       ),
     )
 
@@ -207,7 +187,7 @@ test "a log that's claimed and withdrawn at once is either held or gone" {
 // ## Reading
 
 test "a claim's sheet is the export of its shifts, oldest first, with its id in the last column" {
-  with_network(network => {
+  with_logs(network => {
     ann = network.ann
     filed = ann.post("/claims", claim_of())
     (id, sheet) = (filed.text_at("id"), sheet_of(ann, filed))
@@ -220,13 +200,13 @@ test "a claim's sheet is the export of its shifts, oldest first, with its id in 
 }
 
 test "only its own dealer and staff can read a claim, and it doesn't hold another dealer's shifts" {
-  with_network(network => {
+  with_logs(network => {
     (sam, staff) = (network.sam, network.staff)
     norths = network.ann.post("/claims", claim_of())
     for end in ["", "/shifts.csv"] {
       hidden = sam.get("{path_of(norths)}{end}")
       expect hidden.status() == 404
-      expect hidden.body == sam.get("/claims/00000000-0000-4000-8000-000000000000{end}").body
+      expect hidden.body == sam.get("/claims/{unknown_id}{end}").body
       expect anonymous().get("{path_of(norths)}{end}").status() == 401
     }
 
@@ -243,7 +223,7 @@ test "only its own dealer and staff can read a claim, and it doesn't hold anothe
 }
 
 test "a claim stays as it was through a new upload, new bounds and the removal of its filer" {
-  with_network(network => {
+  with_logs(network => {
     (amy, staff) = (network.amy, network.staff)
     filed = network.ann.post("/claims", claim_of())
     sheet = sheet_of(amy, filed)
@@ -266,7 +246,7 @@ fn Network.close(self, closing: Closing, filed: Reply) -> Reply {
 
 test "a claim is closed once, by whoever may, and then says who closed it and when" {
   closing = each(Closing.all)
-  with_network(network => {
+  with_logs(network => {
     ann = network.ann
     filed = ann.post("/claims", claim_of())
     id = filed.text_at("id")
@@ -299,29 +279,29 @@ test "a claim is closed once, by whoever may, and then says who closed it and wh
 }
 
 test "an approved claim keeps holding its shifts" {
-  with_network(network => {
+  with_logs(network => {
     ann = network.ann
     expect network.close(:approve, ann.post("/claims", claim_of())).status() == 200
-    expect outcome(ann.delete(network.log_a)) == (409, "claimed")
+    expect outcome(ann.delete(log_on(ann, 5))) == (409, "claimed")
     expect outcome(ann.post("/claims", claim_of())) == (422, "nothing_to_claim")
   })
 }
 
 test "a cancelled claim's log can be withdrawn, and the claim keeps its counts and its sheet" {
-  with_network(network => {
+  with_logs(network => {
     ann = network.ann
     filed = ann.post("/claims", claim_of())
     sheet = sheet_of(ann, filed)
     cancelled = network.close(:cancel, filed)
     expect total(ann, "claim_id != null") == 0
-    expect ann.delete(network.log_a).status() == 204
+    expect ann.delete(log_on(ann, 5)).status() == 204
     expect ann.get(path_of(filed)).body == cancelled.body and cancelled.int_at("counts.total") == 3
     expect sheet_of(ann, filed) == sheet
   })
 }
 
 test "a rejection needs a reason, and frees the shifts for another claim" {
-  with_network(network => {
+  with_logs(network => {
     (ann, staff) = (network.ann, network.staff)
     first = ann.post("/claims", claim_of())
     (path, sheet) = (path_of(first), sheet_of(ann, first))
@@ -343,7 +323,7 @@ test "a rejection needs a reason, and frees the shifts for another claim" {
 }
 
 test "a filing that's repeated under its key gets the first reply, even once the claim is closed" {
-  with_network(network => {
+  with_logs(network => {
     ann = network.ann.with_header("idempotency-key", "k")
     filed = ann.post("/claims", claim_of())
     expect network.close(:cancel, filed).status() == 200
@@ -353,7 +333,7 @@ test "a filing that's repeated under its key gets the first reply, even once the
 }
 
 test "of an approval and a cancellation that come at once, one closes the claim" {
-  with_network(network => {
+  with_logs(network => {
     filed = network.ann.post("/claims", claim_of())
     closings: [Closing] = [:approve, :cancel]
     replies = simulate(only: [], () => tasks.map_index(2, i => network.close(closings[i], filed)))
@@ -365,18 +345,12 @@ test "of an approval and a cancellation that come at once, one closes the claim"
 
 // ## Listing
 
-// Returns the repair orders of the claims on all of the list's pages.
 fn orders_listed(client: TestClient, query: Str = "") -> List<Text> {
-  var page = client.get("/claims?{query}"), orders = List<Text>()
-  loop {
-    orders += List.filled_by(page.int_at("items.size"), i => page.text_at("items.{i}.repair_order"))
-    next = json.parse(page.body).at("next").opt_text() else return orders
-    page = client.get("/claims?{query}&after={next}")
-  }
+  read_pages<ListedClaim>(client, "/claims", query).map(item => item.repair_order)
 }
 
 test "claims are listed newest first, and narrowed by dealer, status and vehicle" {
-  with_network(network => {
+  with_logs(network => {
     (ann, sam, staff) = (network.ann, network.sam, network.staff)
     rejected = network.close(:reject, ann.post("/claims", claim_of(repair_order: "first")))
     expect orders_listed(sam).is_empty()
@@ -411,7 +385,7 @@ test "a list of claims refuses an impossible value or another parameter" {
     "after=nonsense",
   )
 
-  with_network(network => {
+  with_logs(network => {
     for client in [network.ann, network.staff] {
       expect client.get("/claims?{query}").status() == 400
     }

@@ -1,5 +1,7 @@
 import server/scenarios
-import ./helpers { admin, calibration, hire, new_dealer, signed_in, try_login, with_server }
+import ./helpers {
+  admin, calibration, hire, new_dealer, signed_in, try_login, unknown_id, with_server,
+}
 
 with scenarios
 
@@ -21,7 +23,7 @@ test "a technician belongs to one dealer, which has to exist" {
     expect admin().get(north).text_at("items.0.name") == "ann"
     expect admin().get(south).int_at("items.size") == 0
 
-    missing = "/dealers/00000000-0000-4000-8000-000000000000/technicians"
+    missing = "/dealers/{unknown_id}/technicians"
     expect hire(missing, "bo").status() == 404
     expect try_login("bo", "bo's password").status() == 401
   })

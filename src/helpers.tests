@@ -3,7 +3,7 @@ import csv { Csv }
 import json { Json }
 import sql
 import server/db { Schema }
-import server/scenarios { Reply, TestClient, anonymous, as_user }
+import server/scenarios { Reply, TestClient, anonymous, as_user, fill_in_path, served_routes }
 import server/test_db
 import ./database
 import ./main
@@ -72,6 +72,63 @@ pub fn technician(name: Str) -> TestClient {
   signed_in(name)
 }
 
+// Returns a technician for each name, all of one new dealer.
+pub fn colleagues(names: [Str]) -> List<TestClient> {
+  technicians = new_dealer("North")
+  names.map(name => {
+    expect hire(technicians, name).status() == 201
+    signed_in(name)
+  })
+}
+
+// Ann and Amy work for North Motors, and Sam for South Motors.
+pub data Network {
+  ann: TestClient,
+  amy: TestClient,
+  sam: TestClient,
+  staff: TestClient,
+  anns_account: Text,  // its path
+}
+
+// Neither dealer has any logs yet.
+pub fn with_network(scene: fn(Network)) {
+  with_bounds(() => {
+    north = new_dealer("North Motors")
+    anns_id = hire(north, "ann").text_at("id")
+    _ = (hire(north, "amy"), hire(new_dealer("South Motors"), "sam"))
+    scene(Network {
+      ann: signed_in("ann"),
+      amy: signed_in("amy"),
+      sam: signed_in("sam"),
+      staff: admin(),
+      anns_account: "{north}/{anns_id}",
+    })
+  })
+}
+
+// ## Routes and their pages
+
+// No row has this id.
+pub const unknown_id: Str = "00000000-0000-4000-8000-000000000000"
+
+// Visits each route's method, its pattern and a path that fits it. It asks the server for them, so
+// it finds any that's added later.
+pub fn each_route(visit: fn(Str, Str, Str)) {
+  for (method, pattern) in served_routes() {
+    visit(method, pattern, fill_in_path(pattern, [unknown_id])[0])
+  }
+}
+
+// Follows a list's `next` to the end, and returns the items on all of its pages.
+pub fn read_pages<T: Json + Owned>(client: TestClient, path: Str, query: Str = "") -> List<T> {
+  var page = client.get("{path}?{query}"), items = List<T>()
+  loop {
+    items.append(json.decode<List<T>>(page.json_at("items")))
+    next = json.parse(page.body).at("next").opt_text() else return items
+    page = client.get("{path}?{query}&after={next}")
+  }
+}
+
 // ## Logs
 
 pub const sedan: Str = "1HGCM82633A004352"
@@ -125,6 +182,7 @@ pub fn recorded(from_gear: Gear, to_gear: Gear, speeds: [(Int, Int)]) -> Shift {
   Shift { from_gear, to_gear, engaged_ms: 1000, released_ms: 1150, samples }
 }
 
+// The shift in README.md's example, which slips for 80 ms.
 pub fn readme_flare() -> Shift {
   recorded(1, 2, [(1000, 2500), (1050, 2800), (1130, 2400), (1400, 1500)])
 }
@@ -138,22 +196,24 @@ pub fn log_of(shifts: [Shift], vin: Str = sedan, started_at: Str = "2027-01-05T0
   json.object().put("vin", vin).put("started_at", started_at).put("shifts", shifts).finish()
 }
 
-// Uploads a flare on that day of January, and returns its log's path.
-pub fn upload_flare(client: TestClient, day: Int, vin: Str = sedan) -> Text {
-  log = log_of([upshift(1, 80)], vin, "2027-01-{day.zero_pad(2)}T09:30:00Z")
-  "/logs/{client.post("/logs", log).text_at("id")}"
+// Uploads a flare on that day of January.
+pub fn upload_flare(client: TestClient, day: Int, vin: Str = sedan) {
+  log = log_of([readme_flare()], vin, "2027-01-{day.zero_pad(2)}T09:30:00Z")
+  expect client.post("/logs", log).status() == 201
 }
 
-// The sedan has a flare on the 4th and another on the 5th. The scene gets the path of the 5th's
-// log.
-pub fn with_two_flares(scene: fn(TestClient, Text)) {
+// Returns the path of the log that has the sedan's shifts on that day of January.
+pub fn log_on(client: TestClient, day: Int) -> Text {
+  filter = "vin = '{sedan}' and date = 2027-01-{day.zero_pad(2)}"
+  "/logs/{client.get("/shifts?filter={filter.percent_encode()}").text_at("items.0.log_id")}"
+}
+
+// The scene gets a technician whose dealer has a flare of the sedan on the 4th and on the 5th.
+pub fn with_two_flares(scene: fn(TestClient)) {
   with_bounds(() => {
     ann = technician("ann")
-    ids = [4, 5].map(day => {
-      ann.post("/logs", log_of([readme_flare()], sedan, "2027-01-0{day}T09:30:00Z")).text_at("id")
-    })
-
-    scene(ann, "/logs/{ids[1]}")
+    for day in [4, 5] { upload_flare(ann, day) }
+    scene(ann)
   })
 }
 
@@ -218,17 +278,11 @@ pub fn file_day(client: TestClient, day: Int, vin: Str = sedan) -> Reply {
 
 pub fn shown(reply: Reply) -> Int { reply.int_at("earlier_claims") }
 
-// Returns what the claims show on all of the list's pages.
-pub fn listed(client: TestClient, query: Str = "") -> List<Int> {
-  var page = client.get("/claims?{query}"), counts = List<Int>()
-  loop {
-    counts += List.filled_by(
-      page.int_at("items.size"),
-      i => page.int_at("items.{i}.earlier_claims"),
-    )
-    next = json.parse(page.body).at("next").opt_text() else return counts
-    page = client.get("/claims?{query}&after={next}")
-  }
+pub data ListedClaim is Json { repair_order: Text, earlier_claims: Int }
+
+// Returns the `earlier_claims` of each claim in the list.
+pub fn earlier_listed(client: TestClient, query: Str = "") -> List<Int> {
+  read_pages<ListedClaim>(client, "/claims", query).map(item => item.earlier_claims)
 }
 
 // ## The database

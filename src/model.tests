@@ -5,8 +5,7 @@ import json { Json }
 import tasks
 import server/scenarios { TestClient, kill, start, wait }
 import ./helpers {
-  Closing, Listed, Ratio, admin, calibration, claim_of, hire, new_dealer, signed_in, technician,
-  with_server,
+  Closing, Listed, Ratio, admin, calibration, claim_of, colleagues, technician, with_server,
 }
 
 with scenarios
@@ -437,12 +436,7 @@ test "logs that colleagues send at once are saved if, and only if, they overlap 
 
   with_server(() => {
     expect admin().put("/gear-pairs/1/2", stored.body(:up)).status() == 204
-    north = new_dealer("North")
-    senders = ["ann", "bo", "cy"].map(name => {
-      expect hire(north, name).status() == 201
-      signed_in(name)
-    })
-
+    senders = colleagues(["ann", "bo", "cy"])
     statuses = simulate(
       only: [],
       () => tasks.map_index(3, i => senders[i].post("/logs", json.encode(logs[i])).status()),

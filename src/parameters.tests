@@ -1,7 +1,8 @@
 // Query parameters that a route doesn't take.
-import server/scenarios { Reply, anonymous, fill_in_path, served_routes }
+import server/scenarios { Reply, anonymous }
 import ./helpers {
-  admin, claim_of, new_dealer, path_of, sedan, technician, with_bounds, with_two_flares,
+  admin, claim_of, each_route, log_on, new_dealer, path_of, sedan, technician, with_bounds,
+  with_two_flares,
 }
 
 with scenarios
@@ -11,7 +12,7 @@ fn is_refused_for(reply: Reply, name: Str) -> Bool {
 }
 
 test "a filing with a filter in its address is refused, and claims nothing" {
-  with_two_flares((ann, _) => {
+  with_two_flares(ann => {
     filter = "date = 2027-01-04"
     misplaced = ann.post("/claims?filter={filter.percent_encode()}", claim_of(none))
     expect is_refused_for(misplaced, "filter")
@@ -22,24 +23,16 @@ test "a filing with a filter in its address is refused, and claims nothing" {
 }
 
 test "so are a sheet, an approval and a withdrawal that have a parameter" {
-  with_two_flares((ann, fifths_log) => {
+  with_two_flares(ann => {
     (path, staff) = (path_of(ann.post("/claims", claim_of("date = 2027-01-04"))), admin())
     expect is_refused_for(ann.get("{path}/shifts.csv?filter=false"), "filter")
     expect is_refused_for(staff.post("{path}/approve?x=1", ""), "x")
     expect ann.get(path).text_at("status") == "open"
-    expect is_refused_for(ann.delete("{fifths_log}?filter=false"), "filter")
+    expect is_refused_for(ann.delete("{log_on(ann, 5)}?filter=false"), "filter")
     expect ann.get("/shifts/counts").int_at("total") == 2
     expect staff.get("/dealers?limit=1").status() == 200
     expect staff.get("/healthz?x=1").status() == 200
   })
-}
-
-// These find each route by itself, including any that's added later.
-fn each_route(visit: fn(Str, Str, Str)) {
-  for (method, pattern) in served_routes() {
-    if pattern == "/healthz" { continue }
-    visit(method, pattern, fill_in_path(pattern, ["00000000-0000-4000-8000-000000000000"])[0])
-  }
 }
 
 // These are from README.md. Each has a value that its route can't take.
@@ -58,6 +51,7 @@ test "no route ignores a query parameter" (other: Text) {
   with_bounds(() => {
     (ann, staff) = (technician("ann"), admin())
     each_route((method, pattern, path) => {
+      if pattern == "/healthz" { return }
       is_for_staff = pattern.starts_with("/dealers")
         or method == "PUT"
         or pattern.ends_with("/approve")
@@ -101,6 +95,7 @@ test "each parameter that a route takes is read, and can't be sent twice" {
 
 test "a stranger is asked to sign in, whatever their parameters" {
   with_bounds(() => each_route((method, pattern, path) => {
+    if pattern == "/healthz" { return }
     expect anonymous().call(method, "{path}?x=1", "").status()
       == if pattern == "/login" { 400 } else { 401 }
   }))

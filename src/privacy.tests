@@ -2,12 +2,11 @@
 // fails if anyone outside that dealer is sent a single byte that differs. So they catch a leak
 // through a count, a cursor or a refusal, which access.tests can't. After each scene, the library
 // has the outsiders try every route, including any that's added later.
-import json
 import server/scenarios { TestClient, anonymous }
 import server/two_worlds
 import ./helpers {
-  Closing, admin, claim_of, hire, log_of, new_dealer, sedan, signed_in, technician,
-  two_sample_upshift, upshift, with_bounds,
+  Closing, Listed, admin, claim_of, hire, log_of, new_dealer, read_pages, sedan, signed_in,
+  technician, two_sample_upshift, upshift, with_bounds,
 }
 
 with scenarios
@@ -25,17 +24,10 @@ fn anns_log() -> Text {
 
 fn bos_log() -> Text { log_of([two_sample_upshift(2), upshift(4, slip_ms: 60)]) }
 
-// Follows `next` to the end, so that a cursor or an extra page would show a hidden shift.
-fn read_pages(client: TestClient, search: Str) {
-  var page = client.get("/shifts?limit=1&{search}")
-  while json.parse(page.body).at("next").opt_text() is some(next) {
-    page = client.get("/shifts?limit=1&{search}&after={next}")
-  }
-}
-
 fn search_everything(client: TestClient, hidden_log_id: Str) {
+  // A cursor or an extra page would show a hidden shift.
   for sort in ["-engaged_at", "vin", "-from_gear", "verdict", "-slip_ms", "log_id"] {
-    read_pages(client, "sort={sort}")
+    _ = read_pages<Listed>(client, "/shifts", "limit=1&sort={sort}")
   }
 
   filters = [

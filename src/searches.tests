@@ -1,11 +1,10 @@
 // Runs generated filters and sorts as a list, a count and an export, and compares them with each
 // other, and with filtering all of the dealer's verdicts here.
 import csv
-import json
 import server/scenarios { TestClient }
 import ./helpers {
-  Listed, admin, calibration, claim_of, log_of, save_again, search_paths, sedan, technician,
-  upshift, with_bounds, with_two_flares,
+  Listed, admin, calibration, claim_of, log_of, read_pages, save_again, search_paths, sedan,
+  technician, upshift, with_bounds, with_two_flares,
 }
 import ./measurement { Shift }
 
@@ -130,15 +129,6 @@ fn may_precede(sort: [SortKey], first: Listed, second: Listed) -> Bool {
 type PageSize = Int where 2 <= it <= 30
 data Search { filter: Filter, sort: Sort, page_size: PageSize }
 
-fn read_pages(client: TestClient, query: Str) -> List<Listed> {
-  var page = client.get("/shifts?{query}"), rows = List<Listed>()
-  loop {
-    rows += json.decode<List<Listed>>(page.json_at("items"))
-    next = json.parse(page.body).at("next").opt_text() else return rows
-    page = client.get("/shifts?{query}&after={next}")
-  }
-}
-
 fn check_search(client: TestClient, search: Search, all: [Listed]) {
   sort = search.sort.map(key => "{if key.is_descending { "-" } else { "" }}{key.field.name}")
   query = "filter={search.filter.written(all).percent_encode()}&sort={sort.join(",")}"
@@ -147,7 +137,7 @@ fn check_search(client: TestClient, search: Search, all: [Listed]) {
     return
   }
 
-  listed = read_pages(client, "{query}&limit={search.page_size}")
+  listed = read_pages<Listed>(client, "/shifts", "{query}&limit={search.page_size}")
   expected = all.filter(row => search.filter.passes(row, all))
   expect listed.size == expected.size and expected.all(row => listed.has(row))
   order = if search.sort.is_empty() { newest_first } else { search.sort }
@@ -192,7 +182,7 @@ fn with_shifts(scene: fn(TestClient, List<Listed>)) {
       expect ann.post("/claims", claim_of(none, vin)).status() == 201
     }
 
-    all = read_pages(ann, "")
+    all = read_pages<Listed>(ann, "/shifts")
     expect all.size == shift_count and Set.of(all.map(row => row.verdict)).size == 4
     scene(ann, all)
   })
@@ -339,7 +329,7 @@ test "engaged_at and a day give what date would, or else are refused, anywhere i
   wrappers: Wrappers,
 ) {
   set_time_limit(5m)
-  with_two_flares((ann, _) => {
+  with_two_flares(ann => {
     for pattern in day_comparisons() {
       var filter = copy pattern
       for wrapper in wrappers { filter = wrapper.pattern.replace("$", filter) }

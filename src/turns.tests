@@ -1,9 +1,11 @@
 import json
 import tasks
 import server/db
-import server/scenarios { Reply, TestClient, as_user, fill_in_path, served_routes, set_peer, wait }
+import server/scenarios { Reply, TestClient, as_user, set_peer, wait }
 import server/test_db
-import ./helpers { admin, log_of, signed_in, technician, try_login, upshift, with_bounds }
+import ./helpers {
+  admin, each_route, log_of, signed_in, technician, try_login, upshift, with_bounds,
+}
 
 with scenarios
 
@@ -220,14 +222,12 @@ test "only a log may be over 64 KiB" {
   })
 }
 
-// This finds each route by itself, including any that's added later.
 test "no request that's still arriving keeps another session waiting, on any route" {
   set_time_limit(5m)
   (name, ending) = (each("ann", "admin"), each(Ending.all))
   with_bounds(() => {
     _ = technician("ann")
-    for (method, pattern) in served_routes() {
-      path = fill_in_path(pattern, ["00000000-0000-4000-8000-000000000000"])[0]
+    each_route((method, pattern, path) => {
       for size in [100, large_body] {
         replies = end_during(
           signed_in(name),
@@ -243,6 +243,6 @@ test "no request that's still arriving keeps another session waiting, on any rou
 
         expect replies.all(reply => reply.status() >= 400)
       }
-    }
+    })
   })
 }

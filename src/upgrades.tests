@@ -6,7 +6,7 @@ import server/scenarios { TestClient }
 import server/test_db
 import ./database
 import ./helpers {
-  Closing, admin, admin_settings, calibration, claim_of, file_day, hire, listed, log_of,
+  Closing, admin, admin_settings, calibration, claim_of, earlier_listed, file_day, hire, log_of,
   racing_downshift, sedan, shown, signed_in, upload_flare, upshift, van,
 }
 import ./main
@@ -155,7 +155,7 @@ fn with_old_claims(scene: fn(TestClient, TestClient)) {
 
 test "a saved claim shows the count that it would have had, and its other fields as they were" {
   with_old_claims((ann, _) => {
-    for client in [ann, admin()] { expect listed(client, "vin={sedan}") == [1, 0, 0] }
+    for client in [ann, admin()] { expect earlier_listed(client, "vin={sedan}") == [1, 0, 0] }
     expect ann.get("/claims").json_at("items.0")
       == json.object()
         .put("id", "00000000-0000-4000-8000-000000000001")
@@ -175,17 +175,17 @@ test "a saved claim shows the count that it would have had, and its other fields
         .put("closed_at", "2027-01-07T09:15:00.000Z")
         .finish()
 
-    _ = upload_flare(ann, 7)
+    upload_flare(ann, 7)
     expect shown(file_day(ann, 7)) == 1
   })
 }
 
 test "saved claims are counted by dealer, even if their times tie, and can still be closed" {
   with_old_claims((ann, sam) => {
-    expect listed(ann, "vin={van}") == [1, 2, 1, 0] and listed(sam) == [0]
+    expect earlier_listed(ann, "vin={van}") == [1, 2, 1, 0] and earlier_listed(sam) == [0]
     expect shown(Closing.cancel.send(sam, "00000000-0000-4000-8000-000000000007")) == 0
-    _ = upload_flare(sam, 7, van)
+    upload_flare(sam, 7, van)
     expect shown(file_day(sam, 7, van)) == 0
-    expect listed(admin(), "vin={van}") == [2, 2, 1, 2, 1, 0]
+    expect earlier_listed(admin(), "vin={van}") == [2, 2, 1, 2, 1, 0]
   })
 }

@@ -2,8 +2,8 @@ import tasks
 import server/scenarios { Reply, TestClient, anonymous }
 import server/test_db
 import ./helpers {
-  admin, calibration, hire, log_of, new_dealer, racing_downshift, readme_flare, recorded, sampled,
-  sedan, signed_in, technician, two_sample_upshift, upshift, with_bounds, with_server,
+  admin, calibration, colleagues, log_of, racing_downshift, readme_flare, recorded, sampled, sedan,
+  technician, two_sample_upshift, upshift, with_bounds, with_server,
 }
 import ./measurement { Gear, Sample, Shift }
 
@@ -317,9 +317,7 @@ test "a log is refused if its VIN has the letter O for a zero" {
 
 test "of two copies that are sent at once, a millisecond apart, one is saved until it's withdrawn" {
   with_bounds(() => {
-    north = new_dealer("North")
-    for name in ["ann", "bo"] { expect hire(north, name).status() == 201 }
-    senders = [signed_in("ann"), signed_in("bo")]
+    senders = colleagues(["ann", "bo"])
     logs = [readme_log("09:30:00"), readme_log("09:30:00.001")]
     replies = simulate(only: [], () => tasks.map_index(2, i => senders[i].post("/logs", logs[i])))
     expect replies.map(reply => reply.status()).sorted() == [201, 409] and saved_shifts() == 1
@@ -349,9 +347,7 @@ test "when a log is uploaded three times at once, it's saved once" {
 
 test "of two overlapping logs that colleagues send at once, just one is saved, and all of it" {
   with_bounds(() => {
-    north = new_dealer("North")
-    for name in ["ann", "bo"] { expect hire(north, name).status() == 201 }
-    senders = [signed_in("ann"), signed_in("bo"), technician("cy")]
+    senders = colleagues(["ann", "bo"]) + [technician("cy")]
     logs = [[1, 2], [2, 3], [2, 4]].map(seconds => log_of(seconds.map(second => upshift(second))))
     statuses =
       simulate(only: [], () => tasks.map_index(3, i => senders[i].post("/logs", logs[i]).status()))
@@ -364,9 +360,7 @@ test "of two overlapping logs that colleagues send at once, just one is saved, a
 
 test "nobody sees part of a log that's being saved or withdrawn" {
   with_bounds(() => {
-    north = new_dealer("North")
-    for name in ["ann", "bo"] { expect hire(north, name).status() == 201 }
-    (ann, bo) = (signed_in("ann"), signed_in("bo"))
+    [ann, bo] = colleagues(["ann", "bo"]) else panic("there are two")
     id = ann.post("/logs", log_of([upshift(1), upshift(2)])).text_at("id")
     replies = simulate(only: [], () => tasks.map_index(4, i => match i {
       0 => ann.delete("/logs/{id}")

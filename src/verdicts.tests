@@ -114,7 +114,7 @@ test "a filter that looks for an impossible verdict or VIN is refused" {
 }
 
 test "a filter that takes engaged_at for a whole day is refused, and points to date" {
-  with_two_flares((ann, _) => {
+  with_two_flares(ann => {
     for filter in [
       "engaged_at >= 2027-01-04 and engaged_at <= 2027-01-05",
       "engaged_at = 2027-01-05",
@@ -142,7 +142,7 @@ test "engaged_at may be before a day or from one on, and be compared with a time
     ("engaged_at <= 2027-01-05T23:59:59Z", "2027-01-04 2027-01-05"),
   ]
 
-  with_two_flares((ann, _) => {
+  with_two_flares(ann => {
     for (filter, dates) in cases {
       page = ann.get("/shifts?sort=date&filter={filter.percent_encode()}")
       expect json.decode<Listed>(page.body).items.map(entry => "{entry.date}").join(" ") == dates
