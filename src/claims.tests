@@ -371,16 +371,13 @@ test "claims are listed newest first, and narrowed by dealer, status and vehicle
   })
 }
 
-test "a list of claims refuses an impossible value or another parameter" {
+test "a list of claims refuses an impossible value" {
   query = each(
     "status=Open",
-    "state=open",
     "status=",
     "status=open&status=approved",
     "vin=1hgcm82633a004352",
     "vin=",
-    "filter=true",
-    "sort=vin",
     "limit=0",
     "after=nonsense",
   )

@@ -221,6 +221,8 @@ pub fn with_two_flares(scene: fn(TestClient)) {
 
 pub const search_paths: [Str] = ["/shifts", "/shifts/counts", "/shifts.csv"]
 
+pub const sheet_header: Str = "vin,date,engaged_at,from_gear,to_gear,verdict,slip_ms,torque_phase_ms,max_slip_ms,min_torque_phase_ms,max_torque_phase_ms,ratio,tolerance_rpm,log_id,claim_id"
+
 pub type Ratio = Decimal(4)
 
 // A shift as a list or an export gives it. This shares nothing with the program's own `Entry`.

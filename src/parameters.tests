@@ -1,8 +1,8 @@
 // Query parameters that a route doesn't take.
 import server/scenarios { Reply, anonymous }
 import ./helpers {
-  admin, claim_of, each_route, log_on, new_dealer, path_of, sedan, technician, with_bounds,
-  with_two_flares,
+  admin, claim_of, each_route, log_on, new_dealer, path_of, search_paths, sedan, sheet_header,
+  technician, with_bounds, with_two_flares,
 }
 
 with scenarios
@@ -34,6 +34,55 @@ test "so are a sheet, an approval and a withdrawal that have a parameter" {
     expect staff.get("/healthz?x=1").status() == 200
   })
 }
+
+test "a parameter that a search doesn't take is refused by name" {
+  mistakes: [(Str, Str)] = [
+    ("/shifts.csv?vin={sedan}", "vin"),
+    ("/shifts.csv?limit=1", "limit"),
+    ("/shifts/counts?after=", "after"),
+    ("/shifts?fitler=x", "fitler"),
+  ]
+
+  with_two_flares(ann => {
+    for (path, name) in mistakes {
+      refused = ann.get(path)
+      expect refused.status() == 400 and refused.text_at("error").contains(name)
+    }
+  })
+}
+
+test "a search is refused exactly if it has a parameter that its route doesn't read" (other: Text) {
+  set_time_limit(5m)
+  names: List<Text> = ["filter", "sort", "limit", "after", "Filter", "filter ", "filter[]", other]
+  with_bounds(() => {
+    ann = technician("ann")
+    for path in search_paths {
+      for name in names + sheet_header.split(',').map(field => "{field}") {
+        is_read = name is "filter" | "sort" or (path == "/shifts" and name is "limit" | "after")
+
+        // Each byte is escaped, since a name is the same however it's written.
+        written = name.bytes.map(byte => "%{Int(byte).hex(2)}").join("")
+        value = if name == "limit" { "1" } else { "" }
+        beside = if name == "sort" { "filter=true" } else { "sort=vin" }
+        for query in ["{written}={value}", "{beside}&{written}={value}&"] {
+          expect ann.get("{path}?{query}").status() == if is_read { 200 } else { 400 }
+        }
+      }
+    }
+  })
+}
+
+test "the list of claims refuses another parameter, from a technician or from staff" {
+  with_two_flares(ann => {
+    for client in [ann, admin()] {
+      for (name, value) in [("state", "open"), ("filter", "true"), ("sort", "vin")] {
+        expect is_refused_for(client.get("/claims?{name}={value}"), name)
+      }
+    }
+  })
+}
+
+// ## Every route
 
 // These are from README.md. Each has a value that its route can't take.
 const documented: [(Str, Str)] = [

@@ -348,24 +348,3 @@ test "engaged_at and a day give what date would, or else are refused, anywhere i
     }
   })
 }
-
-test "a search is refused exactly if it has a parameter that its route doesn't read" (other: Text) {
-  set_time_limit(5m)
-  names: List<Text> = ["filter", "sort", "limit", "after", "Filter", "filter ", "filter[]", other]
-  with_bounds(() => {
-    ann = technician("ann")
-    for path in search_paths {
-      for name in names + Field.all.map(field => "{field.name}") {
-        is_read = name is "filter" | "sort" or (path == "/shifts" and name is "limit" | "after")
-
-        // Each byte is escaped, since a name is the same however it's written.
-        written = name.bytes.map(byte => "%{Int(byte).hex(2)}").join("")
-        value = if name == "limit" { "1" } else { "" }
-        beside = if name == "sort" { "filter=true" } else { "sort=vin" }
-        for query in ["{written}={value}", "{beside}&{written}={value}&"] {
-          expect ann.get("{path}?{query}").status() == if is_read { 200 } else { 400 }
-        }
-      }
-    }
-  })
-}

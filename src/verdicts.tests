@@ -56,6 +56,7 @@ test "verdicts are sorted by vehicle, gear pair or date, and newest first by def
       expect slips_in(ann.get(path)) == [3, 60, 1, 5, 4]
     }
 
+    expect slips_in(ann.get("/shifts?limit=1")) == [3]
     expect slips_in(ann.get("/shifts?sort=vin")) == [1, 60, 3, 4, 5]
     expect slips_in(ann.get("/shifts?sort=from_gear,to_gear")) == [60, 3, 5, 1, 4]
     expect slips_in(ann.get("/shifts?sort=date")) == [4, 5, 1, 60, 3]
@@ -71,24 +72,6 @@ test "verdicts are filtered by vehicle, gear pair, date or verdict" {
     for bad in ["filter=vin", "filter=date%3D7", "sort=color", "after=nonsense"] {
       expect ann.get("/shifts?{bad}").status() == 400
     }
-  })
-}
-
-test "a parameter that a search doesn't take is refused by name" {
-  mistakes: [(Str, Str)] = [
-    ("/shifts.csv?vin={sedan}", "vin"),
-    ("/shifts.csv?limit=1", "limit"),
-    ("/shifts/counts?after=", "after"),
-    ("/shifts?fitler=x", "fitler"),
-  ]
-
-  with_shifts(ann => {
-    for (path, name) in mistakes {
-      refused = ann.get(path)
-      expect refused.status() == 400 and refused.text_at("error").contains(name)
-    }
-
-    expect slips_in(ann.get("/shifts?limit=1")) == [3]
   })
 }
 
