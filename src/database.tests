@@ -16,9 +16,13 @@ fn with_log(scene: fn()) {
   })
 }
 
+// A refusal ends with the name of the rule, the constraint or the column that was broken.
 fn is_refused_by(rule: Str, statement: sql.Statement) -> Bool {
-  refusal_of(statement) is some(refusal) and refusal.contains(rule)
+  refusal_of(statement) is some(refusal) and refusal.trim_suffix(")").ends_with(" {rule}")
 }
+
+const shift_rule: Str = "verdict_is_final_but_not_its_hold"
+const claim_rule: Str = "claim_only_closes_and_keeps_its_count"
 
 // Saves a log of one shift, whose bounds are 50 ms of slip and a torque phase of 80 to 250 ms.
 fn add_log(slip_ms: Int, torque_phase_ms: Int, verdict: Verdict) -> sql.Statement {
@@ -64,7 +68,7 @@ test "the database refuses a negative duration" {
 
 test "a saved shift can't be changed, even to one that's consistent" {
   with_log(() => {
-    expect is_refused_by("verdict_is_final", "update shift set slip_ms = 99, verdict = 'flare'")
+    expect is_refused_by(shift_rule, "update shift set slip_ms = 99, verdict = 'flare'")
   })
 }
 
@@ -97,7 +101,7 @@ test "a database that already has verdicts takes the rules" {
   ]
   first_release = Migrations.steps[..8]
   test_db.run(main.main, first_release, inserts: rows, () => {
-    expect is_refused_by("verdict_is_final", "update shift set slip_ms = 52")
+    expect is_refused_by(shift_rule, "update shift set slip_ms = 52")
   })
 }
 
@@ -154,7 +158,7 @@ test "the database lets nobody claim or withdraw a shift while an open or approv
     if status != "open" { expect refusal_of(close_claims(status)) is none }
     expect ann.get("/shifts").body.count("claim_id") == if is_held { 1 } else { 0 }
     if is_held {
-      expect is_refused_by("verdict_is_final_but_not_its_hold", add_claim())
+      expect is_refused_by(shift_rule, add_claim())
       expect is_refused_by("held_shift_stays", "delete from log")
     } else {
       expect is_refused_by(
@@ -170,29 +174,34 @@ test "the database lets nobody claim or withdraw a shift while an open or approv
 
 test "the database lets a claim be closed once, and never changed in another way or deleted" {
   with_claim(_ => {
-    expect is_refused_by("claim_only_closes", "update claim set status = 'open'")
-    expect is_refused_by("claim_only_closes", approve_with("complaint = 'x'"))
-    expect is_refused_by("claim_only_closes", approve_with("earlier_claims = 1"))
-    expect is_refused_by("claim_only_closes", approve_with("filed_turn = 0"))
+    expect is_refused_by(claim_rule, "update claim set status = 'open'")
+    expect is_refused_by(claim_rule, approve_with("complaint = 'x'"))
+    expect is_refused_by(claim_rule, approve_with("earlier_claims = 1"))
+    expect is_refused_by(claim_rule, approve_with("filed_turn = 0"))
     expect is_refused_by(
       "closing_has_turn",
       "update claim set status = 'approved', closed_by = 'bo', closed_at = now()",
     )
-    expect is_refused_by("claim_check", "update claim set status = 'approved'")
+
+    // This is Postgres's name for the check that a closed claim has a `closed_by`.
+    expect is_refused_by("claim_check1", "update claim set status = 'approved'")
     expect is_refused_by("sheet_is_final", "update claimed_shift set slip_ms = 100")
     expect is_refused_by("sheet_is_kept", "delete from claimed_shift")
 
     expect refusal_of(close_claims("rejected")) is none
-    expect is_refused_by("claim_only_closes", close_claims("approved"))
-    expect is_refused_by("claim_only_closes", "update claim set reason = 'Another'")
-    expect is_refused_by("_is_kept", "with sheets as (delete from claimed_shift) delete from claim")
+    expect is_refused_by(claim_rule, close_claims("approved"))
+    expect is_refused_by(claim_rule, "update claim set reason = 'Another'")
+    expect is_refused_by(
+      "claim_is_kept",
+      "with sheets as (delete from claimed_shift) delete from claim",
+    )
   })
 }
 
 test "a shift can't be changed along with its hold" {
   with_claim(_ => {
     expect is_refused_by(
-      "verdict_is_final_but_not_its_hold",
+      shift_rule,
       "update shift set claim_id = null, slip_ms = 100 where verdict = 'flare'",
     )
   })
