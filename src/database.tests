@@ -3,8 +3,7 @@ import sql
 import server/scenarios { TestClient }
 import server/test_db
 import ./diagnosis { Bounds, Durations, Verdict }
-import ./helpers { log_of, refusal_of, sedan, technician, upshift, with_bounds }
-import ./main
+import ./helpers { log_of, refusal_of, sedan, technician, upshift, with_bounds, with_upgrade_from }
 
 with scenarios
 
@@ -99,8 +98,7 @@ test "a database that already has verdicts takes the rules" {
       select dealer_id, id, 'V', now(), 1, 2, 51, 300, 'flare', 2.5, 50, 50, 80, 250 from log
       """,
   ]
-  first_release = Migrations.steps[..8]
-  test_db.run(main.main, first_release, inserts: rows, () => {
+  with_upgrade_from(:before_verdict_rules, rows, () => {
     expect is_refused_by(shift_rule, "update shift set slip_ms = 52")
   })
 }

@@ -12,10 +12,24 @@ import ./measurement { Gear, Sample, Shift }
 // ## Servers
 // A scene runs the real server beside an empty database, on a simulated network and clock.
 
-pub const admin_settings: [Str] = ["ADMIN_NAME=admin", "ADMIN_PASSWORD=admin's password"]
+const admin_settings: [Str] = ["ADMIN_NAME=admin", "ADMIN_PASSWORD=admin's password"]
 
 pub fn with_server(scene: fn()) {
   test_db.run(main.main, database.Migrations.steps, settings: admin_settings, scene)
+}
+
+// The first migrations, which are all that an earlier release had. Steps are only ever added at
+// the end, so these counts don't change. Each comment names the release's last step.
+pub table Release       | step_count: Size {
+  before_verdict_rules  | 8   // index_shift_for_lists
+  before_new_gears      | 11  // verdict_is_final
+  before_earlier_claims | 24  // held_shift_stays
+}
+
+// Starts today's server on a database in which that release had saved these rows.
+pub fn with_upgrade_from(release: Release, rows: [Sql], scene: fn()) {
+  old_steps = database.Migrations.steps[..release.step_count]
+  test_db.run(main.main, old_steps, settings: admin_settings, inserts: rows, scene)
 }
 
 // Starts a server that has the same bounds for shifts from 1 to 2, and from 2 to 3.

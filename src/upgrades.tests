@@ -3,13 +3,10 @@
 import json
 import sql
 import server/scenarios { TestClient }
-import server/test_db
-import ./database
 import ./helpers {
-  Closing, admin, admin_settings, calibration, claim_of, earlier_listed, file_day, hire, log_of,
-  racing_downshift, sedan, shown, signed_in, upload_flare, upshift, van,
+  Closing, admin, calibration, claim_of, earlier_listed, file_day, hire, log_of, racing_downshift,
+  sedan, shown, signed_in, upload_flare, upshift, van, with_upgrade_from,
 }
-import ./main
 
 with scenarios
 
@@ -40,8 +37,7 @@ const old_rows: [Sql] = [
 
 // The scene gets a technician of the dealer that has those rows.
 fn with_old_rows(scene: fn(TestClient)) {
-  old_steps = database.Migrations.steps[..11]
-  test_db.run(main.main, old_steps, settings: admin_settings, inserts: old_rows, () => {
+  with_upgrade_from(:before_new_gears, old_rows, () => {
     dealer_id = admin().get("/dealers").text_at("items.0.id")
     expect hire("/dealers/{dealer_id}/technicians", "ann").status() == 201
     scene(signed_in("ann"))
@@ -142,8 +138,7 @@ const old_claims: [Sql] = [
 
 // The scene gets a technician of North, and one of South.
 fn with_old_claims(scene: fn(TestClient, TestClient)) {
-  old_steps = database.Migrations.steps[..24]
-  test_db.run(main.main, old_steps, settings: admin_settings, inserts: old_claims, () => {
+  with_upgrade_from(:before_earlier_claims, old_claims, () => {
     dealers = admin().get("/dealers")
     for i, name in ["ann", "sam"] {
       expect hire("/dealers/{dealers.text_at("items.{i}.id")}/technicians", name).status() == 201
