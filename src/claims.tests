@@ -5,8 +5,9 @@ import time
 import server/scenarios { Reply, TestClient, anonymous, wait }
 import server/test_db
 import ./helpers {
-  Closing, Listed, ListedClaim, Network, calibration, claim_of, log_of, log_on, path_of, read_pages,
-  sedan, sheet_of, unknown_id, upshift, van, with_network,
+  Closing, Listed, ListedClaim, Network, calibration, claim_of, file_day, log_of, log_on, outcome,
+  path_of, read_pages, sedan, sheet_of, technician, unknown_id, upload_flare, upshift, van,
+  with_bounds, with_network,
 }
 
 with scenarios
@@ -27,8 +28,6 @@ fn with_logs(scene: fn(Network)) {
     scene(network)
   })
 }
-
-fn outcome(reply: Reply) -> (Int, Text) { (reply.status(), reply.text_at("code")) }
 
 fn total(client: TestClient, filter: Str) -> Int {
   client.get("/shifts/counts?filter={filter.percent_encode()}").int_at("total")
@@ -199,6 +198,18 @@ test "a claim's sheet is the export of its shifts, oldest first, with its id in 
   })
 }
 
+test "a VIN that's all digits is kept from rounding in a claim's sheet, but not in the claim" {
+  vin = "12345678901234567"
+  with_bounds(() => {
+    ann = technician("ann")
+    upload_flare(ann, 5, vin)
+    filed = file_day(ann, 5, vin)
+    lines = sheet_of(ann, filed).lines().map(line => "{line}")
+    expect filed.text_at("vin") == vin
+    expect lines.size == 2 and lines[1].starts_with(`"'12345678901234567"`)
+  })
+}
+
 test "only its own dealer and staff can read a claim, and it doesn't hold another dealer's shifts" {
   with_logs(network => {
     (sam, staff) = (network.sam, network.staff)
@@ -281,8 +292,13 @@ test "a claim is closed once, by whoever may, and then says who closed it and wh
 test "an approved claim keeps holding its shifts" {
   with_logs(network => {
     ann = network.ann
-    expect network.close(:approve, ann.post("/claims", claim_of())).status() == 200
-    expect outcome(ann.delete(log_on(ann, 5))) == (409, "claimed")
+    approved = network.close(:approve, ann.post("/claims", claim_of()))
+    expect approved.status() == 200
+
+    refused = ann.delete(log_on(ann, 5))
+    message = "Claim {approved.text_at("id")} holds a shift in this log."
+    expect refused.status() == 409
+    expect refused.body == json.object().put("error", message).put("code", "claimed").finish()
     expect outcome(ann.post("/claims", claim_of())) == (422, "nothing_to_claim")
   })
 }
@@ -319,6 +335,20 @@ test "a rejection needs a reason, and frees the shifts for another claim" {
     expect second.status() == 201 and second_id != first_id
     expect sheet_of(ann, second) == sheet.replace(first_id, second_id)
     expect total(ann, "claim_id = '{second_id}'") == 3 and sheet_of(ann, first) == sheet
+  })
+}
+
+test "a rejection without its reason gets 400, even if the claim is closed or doesn't exist" {
+  with_logs(network => {
+    staff = network.staff
+    id = network.close(:approve, network.ann.post("/claims", claim_of())).text_at("id")
+    for rejected in [id, "{unknown_id}"] {
+      refused = staff.post("/claims/{rejected}/reject", `{}`)
+      expect refused.status() == 400 and refused.text_at("field") == "reason"
+    }
+
+    expect outcome(Closing.reject.send(staff, id)) == (409, "closed")
+    expect Closing.reject.send(staff, unknown_id).status() == 404
   })
 }
 

@@ -1,4 +1,4 @@
-import server/scenarios
+import server/scenarios { Reply }
 import ./helpers {
   admin, calibration, hire, new_dealer, signed_in, try_login, unknown_id, with_server,
 }
@@ -12,6 +12,35 @@ test "staff add dealers, whose names differ" {
     expect staff.post("/dealers", `{"name":"North"}`).status() == 409
     dealers = staff.get("/dealers")
     expect dealers.int_at("items.size") == 2 and dealers.text_at("items.0.name") == "North"
+  })
+}
+
+test "a dealer's name has 1 to 200 characters" {
+  with_server(() => {
+    for (size, status) in [(0, 400), (200, 201), (201, 400)] {
+      body = json.object().put("name", "é".repeat(size)).finish()
+      expect admin().post("/dealers", body).status() == status
+    }
+  })
+}
+
+fn names_in(page: Reply) -> List<Text> {
+  List.filled_by(page.int_at("items.size"), i => page.text_at("items.{i}.name"))
+}
+
+test "technicians are listed by name, and they and dealers come 100 at most to a page" {
+  with_server(() => {
+    (north, staff) = (new_dealer("North"), admin())
+    for name in ["cy", "al", "bo"] { expect hire(north, name).status() == 201 }
+    first = staff.get("{north}?limit=2")
+    last = staff.get("{north}?limit=2&after={first.text_at("next")}")
+    expect names_in(first) == ["al", "bo"] and names_in(last) == ["cy"]
+    expect json.parse(last.body).at("next").opt_text() is none
+
+    for path in [north, "/dealers"] {
+      expect staff.get("{path}?limit=100").status() == 200
+      expect staff.get("{path}?limit=101").status() == 400
+    }
   })
 }
 

@@ -35,20 +35,46 @@ test "bounds that make no sense are refused" {
   })
 }
 
+const limit: Str = `{"ratio": 2.5, "tolerance_rpm": 50}`
+
+fn both_gears() -> Text {
+  calibration().replace(`"bounds"`, "\"new_gear\": {limit}, \"bounds\"")
+}
+
 test "an upshift takes just its old gear, and a downshift just its new gear" {
   (path, right, wrong) =
     each(("/gear-pairs/1/2", "old_gear", "new_gear"), ("/gear-pairs/2/1", "new_gear", "old_gear"))
-  limit = `{"ratio": 2.5, "tolerance_rpm": 50}`
   neither = calibration().replace("\"old_gear\": {limit},", "")
-  both = calibration().replace(`"bounds"`, "\"new_gear\": {limit}, \"bounds\"")
   with_server(() => {
     staff = admin()
-    for body in [calibration(gear: wrong), both, neither] {
+    for body in [calibration(gear: wrong), both_gears(), neither] {
       refused = staff.put(path, body)
       expect refused.status() == 400 and refused.contains("takes {right}")
     }
 
     expect staff.get("/gear-pairs").int_at("items.size") == 0
     expect staff.put(path, calibration(gear: right)).status() == 204
+  })
+}
+
+test "a gear that's null counts as left out" {
+  with_server(() => {
+    staff = admin()
+    upshift = calibration().replace(`"bounds"`, `"new_gear": null, "bounds"`)
+    downshift = calibration(gear: "new_gear").replace(`"bounds"`, `"old_gear": null, "bounds"`)
+    expect staff.put("/gear-pairs/1/2", upshift).status() == 204
+    expect staff.put("/gear-pairs/2/1", downshift).status() == 204
+
+    refused = staff.put("/gear-pairs/1/2", calibration().replace(limit, "null"))
+    expect refused.status() == 400
+    expect refused.text_at("error") == "An upshift takes old_gear, and not new_gear."
+  })
+}
+
+test "a pair of equal gears is refused as that, even if its body has both gears" {
+  with_server(() => {
+    refused = admin().put("/gear-pairs/3/3", both_gears())
+    expect refused.status() == 400
+    expect refused.text_at("error") == "A gear pair needs two different gears."
   })
 }

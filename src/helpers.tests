@@ -120,10 +120,13 @@ pub fn with_network(scene: fn(Network)) {
   })
 }
 
-// ## Routes and their pages
+// ## Routes and replies
 
 // No row has this id.
 pub const unknown_id: Str = "00000000-0000-4000-8000-000000000000"
+
+// Returns a refusal's status and its code.
+pub fn outcome(reply: Reply) -> (Int, Text) { (reply.status(), reply.text_at("code")) }
 
 // Visits each route's method, its pattern and a path that fits it. It asks the server for them, so
 // it finds any that's added later.

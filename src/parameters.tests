@@ -2,7 +2,7 @@
 import server/scenarios { Reply, anonymous }
 import ./helpers {
   admin, claim_of, each_route, log_on, new_dealer, path_of, search_paths, sedan, sheet_header,
-  technician, with_bounds, with_two_flares,
+  technician, unknown_id, with_bounds, with_server, with_two_flares,
 }
 
 with scenarios
@@ -79,6 +79,16 @@ test "the list of claims refuses another parameter, from a technician or from st
         expect is_refused_for(client.get("/claims?{name}={value}"), name)
       }
     }
+  })
+}
+
+test "a parameter is refused after the route and a staff route's caller, but before the others" {
+  with_server(() => {
+    (ann, staff) = (technician("ann"), admin())
+    expect ann.get("/nowhere?x=1").status() == 404 and ann.put("/shifts?x=1", "").status() == 405
+    expect ann.get("/dealers?x=1").status() == 403
+    expect is_refused_for(staff.get("/shifts?x=1"), "x") and staff.get("/shifts").status() == 403
+    expect is_refused_for(ann.get("/claims/{unknown_id}?x=1"), "x")
   })
 }
 

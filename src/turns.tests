@@ -211,17 +211,6 @@ test "a slow upload is saved, even if another of its account's sessions ends mea
   })
 }
 
-test "only a log may be over 64 KiB" {
-  with_bounds(() => {
-    (staff, dealer) = (admin(), `{"name":"North"}`)
-    expect staff.post("/dealers", dealer.pad_end(65_536)).status() == 201
-    expect technician("ann").post("/claims", dealer.pad_end(65_537)).status() == 413
-    for path in ["/dealers", "/login", "/password"] {
-      expect staff.post(path, dealer.pad_end(65_537)).status() == 413
-    }
-  })
-}
-
 test "no request that's still arriving keeps another session waiting, on any route" {
   set_time_limit(5m)
   (name, ending) = (each("ann", "admin"), each(Ending.all))

@@ -2,8 +2,9 @@ import tasks
 import server/scenarios { Reply, TestClient, anonymous }
 import server/test_db
 import ./helpers {
-  admin, calibration, colleagues, log_of, racing_downshift, readme_flare, recorded, sampled, sedan,
-  technician, two_sample_upshift, upshift, with_bounds, with_server,
+  admin, calibration, colleagues, log_of, outcome, racing_downshift, readme_flare, recorded,
+  sampled, save_again, sedan, technician, two_sample_upshift, upshift, van, with_bounds,
+  with_server,
 }
 import ./measurement { Gear, Sample, Shift }
 
@@ -153,6 +154,24 @@ test "a log is refused whole if a shift is cut off far too fast, before it's see
   })
 }
 
+test "of a log's faults, missing bounds come first, then overlapping samples, a cut-off and a copy" {
+  cut_off = recorded(1, 2, [(1000, 2500), (1150, 6000)])
+  early_samples = sampled([(1100, 2800), (1200, 2500), (1400, 1500)])
+  overlapping = Shift { ..cut_off, engaged_ms: 1200, released_ms: 1350, samples: early_samples }
+  samples = sampled([(5000, 2500), (5150, 2500)])
+  unbounded = Shift { from_gear: 77, to_gear: 78, engaged_ms: 5000, released_ms: 5150, samples }
+  with_first_and_second(ann => {
+    expect outcome(ann.post("/logs", log_of([cut_off, overlapping, unbounded])))
+      == (422, "no_bounds")
+    refused = ann.post("/logs", log_of([cut_off, overlapping]))
+    expect outcome(refused) == (422, "overlapping_samples") and refused.contains("shifts[1]")
+    expect outcome(ann.post("/logs", log_of([cut_off]))) == (422, "cut_off")
+
+    expect ann.post("/logs", log_of([readme_flare()])).status() == 201
+    expect outcome(ann.post("/logs", log_of([cut_off]))) == (422, "cut_off")
+  })
+}
+
 test "a shift may end twice its tolerance too fast, or faster if it's a flare already" {
   cases: [(Shift, Str, Int)] = [
     (recorded(1, 2, [(1000, 2500), (1150, 2600)]), "normal", 0),
@@ -294,6 +313,16 @@ test "a log is refused if its clutch times share a moment with a saved shift's" 
     }
 
     expect technician("bo").post("/logs", readme_log("09:30:00.001")).status() == 201
+  })
+}
+
+test "a log is refused whole if it has a shift that another program saved without its log's times" {
+  with_bounds(() => {
+    ann = technician("ann")
+    save_again(ann.post("/logs", log_of([upshift(1)])).text_at("id"), van)
+    same = log_of([upshift(1), upshift(2)], van, "2027-01-05T09:30:00.000001Z")
+    expect outcome(ann.post("/logs", same)) == (409, "already_uploaded")
+    expect saved_shifts() == 2 and test_db.rows("select id from log").size == 2
   })
 }
 

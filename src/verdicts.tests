@@ -1,7 +1,7 @@
 import server/scenarios { Reply, TestClient }
 import ./helpers {
-  admin, calibration, claim_of, hire, log_of, new_dealer, search_paths, sedan, signed_in,
-  technician, upshift, van, with_bounds, with_two_flares,
+  admin, calibration, claim_of, hire, log_of, new_dealer, search_paths, sedan, sheet_header,
+  signed_in, technician, upshift, van, with_bounds, with_two_flares,
 }
 
 with scenarios
@@ -240,5 +240,11 @@ test "an export keeps a spreadsheet from rounding a VIN that's all digits" {
     ann = technician("ann")
     _ = ann.post("/logs", log_of([upshift(1)], "12345678901234567"))
     expect ann.get("/shifts.csv").body.contains("'12345678901234567")
+  })
+}
+
+test "an export of no shifts has a byte order mark and its header, and nothing else" {
+  with_shifts(ann => {
+    expect ann.get("/shifts.csv?filter=false").bytes() == concat(["\u{feff}{sheet_header}\r\n"])
   })
 }
