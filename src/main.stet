@@ -18,6 +18,7 @@ import ./claims
 import ./database
 import ./dealers
 import ./gear_pairs
+import ./parameters
 import ./turns
 import ./uploads
 import ./verdicts
@@ -62,12 +63,18 @@ claim never uses access.claims_for_staff except [claims.approve, claims.reject]
 // Saving rows in bulk takes no longer for the rows that the table already has.
 claim before db.Tx.insert_all(_, _, _, _) inside db.change { database.turn_off_jit returned _ }
 
+// The server's own limit is a log's, and every other route lowers it. No route may raise it, since
+// only this much of a body is read before its request takes a turn.
+const max_log_body = 10 << 20
+const max_other_body = 64 << 10
+
 fn add_routes(edit router: http.Router<Text>) {
-  router.with(http.Options { max_body: 65_536 }, group => {
+  uploads.add_upload_route(edit router)
+  router.with(http.Options { max_body: max_other_body }, group => {
     accounts.add_routes(edit group)
     gear_pairs.add_routes(edit group)
     dealers.add_routes(edit group)
-    uploads.add_routes(edit group)
+    uploads.add_withdrawal_route(edit group)
     verdicts.add_routes(edit group)
     claims.add_routes(edit group)
   })
@@ -75,12 +82,24 @@ fn add_routes(edit router: http.Router<Text>) {
   router.health("/healthz", () => true)
 }
 
+// What every request but a health check goes through, in order, before its route runs.
+data BeforeRoutes {}
+
+BeforeRoutes is http.Order<Text> {
+  fn answer(self, edit arrived: http.Arrived<Text>, steps: http.OrderSteps<Text>) -> http.Response {
+    arrived.require_path()
+    route = arrived.require_route()
+    parameters.refuse_unknown(edit arrived, route)
+    turns.run_in_turn(edit arrived, steps, route, max_log_body)
+  }
+}
+
 // HOSTS lists the names that the server answers to, and DATABASE_URL names the database.
 fn main() {
   system.private_file_modes()  // so that this machine's other users can't read what it saves
   host = settings.host("HOST") else "127.0.0.1"
   port = settings.port("PORT") else 8080
-  http_config = http.Config { max_body: turns.max_body, staff_role }
+  http_config = http.Config { max_body: max_log_body, staff_role }
 
   // Check the settings first, since a migration can't be undone.
   http_config.validate(host)
@@ -102,7 +121,7 @@ fn main() {
         request => members_sql.identify_caller(request, database.accounts),
         http.json_errors,
         add_routes,
-        order: turns.ByAccount {},
+        order: BeforeRoutes {},
       )
     }
   })

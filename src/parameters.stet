@@ -15,7 +15,7 @@ fn taken_by(pattern: Str) -> List<Str> {
   }
 }
 
-pub fn check(edit arrived: http.Arrived<Text>, route: http.Match) {
+pub fn refuse_unknown(edit arrived: http.Arrived<Text>, route: http.Match) {
   taken = taken_by(arrived.pattern(route))
   (_, query) = arrived.request().target().cut('?')
   for parameter in url.parse_query(query else "") {

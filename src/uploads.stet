@@ -1,4 +1,4 @@
-// Technicians upload logs, whose shifts are diagnosed and saved for their dealer.
+// Technicians upload and withdraw logs, whose shifts are diagnosed and saved for their dealer.
 import error
 import json { Json }
 import sql { OneOwner, Row }
@@ -13,13 +13,13 @@ import ./database
 import ./diagnosis { Verdict }
 import ./measurement
 import ./shift_log { CutOff, DiagnosedShift, GearPair, NoBounds, NoLimit, OverlappingSamples }
-import ./turns
 
-pub fn add_routes(edit router: http.Router<Text>) {
-  router.with(http.Options { max_body: turns.max_body, cpu: 2s }, group => {
-    group.change("POST /logs", upload)
-  })
+// These are added apart, since only an upload may have a large body.
+pub fn add_upload_route(edit router: http.Router<Text>) {
+  router.with(http.Options { cpu: 2s }, group => group.change("POST /logs", upload))
+}
 
+pub fn add_withdrawal_route(edit router: http.Router<Text>) {
   router.change("DELETE /logs/:id", withdraw)
 }
 
