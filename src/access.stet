@@ -132,7 +132,7 @@ Shifts is tables.OfTenant {
 
 pub fn Technician.shifts(self) -> sql.Rows<Shifts> { Shifts.readable(@dealer) }
 
-// Transactions that lock the same vehicle for the same dealer take turns.
+// Transactions that lock the same vehicle for the same dealer run one at a time.
 pub fn Technician.lock_vehicle(self, edit tx: Tx, vin: Str) {
   _ = tx.one<Text>(
     "select pg_advisory_xact_lock(hashtextextended({@dealer.id}::text || {vin}, 0))::text"

@@ -49,11 +49,13 @@ data Claim is Json, Row {
   reason: Text?,
 }
 
-// Postgres sees a conflict between large claims that are written at once, even by different
-// dealers. If they take turns, those that have to run again find that out before doing the work.
-// Otherwise their tries are too slow for the library to queue, and some get 503. Holds don't rely
-// on this lock, but `filed_turn` and `closed_turn` do. It's kept until the commit, so the numbers
-// that are drawn under it are committed in order.
+// Has claims written one at a time, by a lock that's kept until the commit. Holds don't rely on it.
+// - Each filing and closing draws a commit number under it, so those are in the order of the
+//   commits. The database keeps them in `filed_turn` and `closed_turn`, and draws them from
+//   `claim_turn`. Despite their names, those have nothing to do with turns.stet.
+// - Postgres sees a conflict between large claims that are written at once, even by different
+//   dealers. With the lock, those that have to run again find that out before doing the work.
+//   Otherwise their tries are too slow for the library to queue, and some get 503.
 fn wait_to_write(edit tx: Tx) {
   _ = tx.one<Text>("select pg_advisory_xact_lock(hashtextextended('claims', 0))::text")
 }
@@ -69,7 +71,7 @@ data NewClaim is Json { vin: Vin, repair_order: RepairOrder, complaint: Statemen
 const max_shifts = 10_000
 
 fn file(technician: Technician, edit tx: Tx, new: NewClaim) -> Created<Claim> {
-  // Its turn is drawn under the lock.
+  // Its commit number is drawn under the lock.
   claim before add_claim(_, _, _, _) { wait_to_write returned _ }
 
   // It only saves a claim that counts the shifts it has just found, which are 1 to 10,000.
@@ -206,7 +208,7 @@ fn close<W: sql.Ownership>(
   status: Status,
   reason: Str? = none,
 ) -> Claim {
-  // Its turn is drawn under the lock.
+  // Its commit number is drawn under the lock.
   claim before Tx.execute_one<Claim>(_, _) { wait_to_write returned _ }
 
   if error.found(tx.find<Claim>(claims, id)).status != :open {
@@ -266,17 +268,18 @@ data AtOtherDealers is Row { id: Id<Claims>, earlier: Int }
 
 // Adds to each claim's `earlier_claims` those that other dealers had filed and not cancelled, if
 // they're `visible`. So staff get the whole network's count, and a technician learns nothing of it.
-// Turns are committed in order, so nothing that comes after a filing can change what's added.
+// It goes by commit numbers, so nothing that comes after a filing can change what's added.
 fn add_other_dealers(visible: sql.Rows<Claims>, edit tx: Tx, claims: [Claim]) -> List<Claim> {
   // This keeps running totals of filings less cancellations, so a page reads each vehicle's claims
   // once, and not once for each of them.
   rows = tx.all<AtOtherDealers>("""
     select id, earlier from (
       select id, change,
-        sum(change) over (partition by vin order by turn)
-          - sum(change) over (partition by vin, dealer_id order by turn) as earlier
+        sum(change) over (partition by vin order by commit_number)
+          - sum(change) over (partition by vin, dealer_id order by commit_number) as earlier
       from {visible},
-        lateral (values (claim.filed_turn, 1), (claim.closed_turn, -1)) event (turn, change)
+        lateral (values (claim.filed_turn, 1), (claim.closed_turn, -1))
+          event (commit_number, change)
       where vin = any({claims.map(shown => shown.vin)}) and (change = 1 or status = 'cancelled')
     ) running
     where change = 1 and id = any({claims.map(shown => shown.id)})

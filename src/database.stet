@@ -241,10 +241,11 @@ pub Migrations is db.Schema {
     db_rules.on_delete("held_shift_stays", "shift", "old.claim_id is null"),
     // The next step has to fill in the saved claims, and the one after it puts this rule back.
     db_rules.drop("claim_only_closes"),
-    // `earlier_claims` counts the same dealer's. The turns number the whole network's filings and
-    // closings in the order that they were committed, which their times needn't be. For the claims
-    // that are already saved, those times are all that there is. An older build can neither file
-    // nor close a claim without these columns, so it mustn't start.
+    // `earlier_claims` counts the same dealer's. `filed_turn` and `closed_turn` are commit numbers,
+    // which put the whole network's filings and closings in the order that they were committed, as
+    // their times needn't. For the claims that are already saved, those times are all that there
+    // is. An older build can neither file nor close a claim without these columns, so it mustn't
+    // start.
     db.step(
       "add_earlier_claims",
       """
