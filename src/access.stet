@@ -1,6 +1,6 @@
 // Who may reach which rows. A statement takes each table from one of these functions.
 import error
-import sql { Row }
+import sql
 import uuid { Uuid }
 import server/auth
 import server/db { Tx }
@@ -9,30 +9,12 @@ import server/owned
 import server/row_ids { Id }
 import server/tables
 import server/verbs
-import ./diagnosis { Bounds }
-import ./measurement { SpeedLimit }
-import ./shift_log { Calibration, GearPair }
+import ./calibration { CalibratedPair }
 
 // ## Gear pairs
 // The whole network shares these, and only the maker's staff change them.
 
 pub type GearPairs {}
-
-// `is_new_gear` says which of the pair's gears the limit is for.
-pub data CalibratedPair is Row {
-  gears: GearPair,
-  is_new_gear: Bool,
-  limit: SpeedLimit,
-  bounds: Bounds,
-}
-
-pub fn CalibratedPair.calibration(self) -> Calibration {
-  if @is_new_gear {
-    return Calibration { old_gear: none, new_gear: @limit, bounds: @bounds }
-  }
-
-  Calibration { old_gear: @limit, new_gear: none, bounds: @bounds }
-}
 
 GearPairs is tables.Unowned {
   name = "gear_pair"

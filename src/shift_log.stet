@@ -1,7 +1,8 @@
 // A vehicle's log of shifts, and the diagnosis of a whole log.
 import json { Json }
+import ./calibration { Calibration, GearPair }
 import ./diagnosis { Bounds, Durations, Verdict }
-import ./measurement { Gear, SpeedLimit, Shift }
+import ./measurement { SpeedLimit, Shift }
 
 // Each vehicle has one spelling, so that the same shift is always recognized.
 pub type Vin = Text
@@ -23,22 +24,8 @@ pub data Log { vin: RealVin, started_at: StartTime, shifts: List<Shift> }
 
 pub Log is Json
 
-pub data GearPair { from_gear: Gear, to_gear: Gear }
-
 fn gears_of(shift: Shift) -> GearPair {
   GearPair { from_gear: shift.from_gear, to_gear: shift.to_gear }
-}
-
-pub fn GearPair.is_downshift(self) -> Bool { @to_gear < @from_gear }
-
-// What the maker stores for a gear pair. It has just one of the two gears.
-pub data Calibration is Json { old_gear: SpeedLimit?, new_gear: SpeedLimit?, bounds: Bounds }
-
-// Slip is measured against the lower gear, since the input shaft is meant to outrun the other.
-pub fn Calibration.limit_for(self, gears: GearPair) -> SpeedLimit? {
-  claim result == if gears.to_gear < gears.from_gear { @new_gear } else { @old_gear }
-
-  if gears.is_downshift() { @new_gear } else { @old_gear }
 }
 
 // It keeps its limit and bounds, so that the verdict can be explained after the maker changes them.
@@ -83,10 +70,10 @@ pub fn Log.diagnose(self, calibrations: Map<GearPair, Calibration>) -> List<Diag
   // or a shift that isn't a flare ends far too fast.
   claim succeeds == every i, shift in @shifts {
     calibrations.get(gears_of(shift)) is some(stored)
-      and stored.limit_for(gears_of(shift)) is some(limit)
-      and has_only_its_own_slip(self, i, limit)
-      and (measurement.measure(shift, limit).slip_ms > stored.bounds.max_slip_ms
-        or not measurement.ends_far_too_fast(shift, limit))
+      and stored.suits(gears_of(shift))
+      and has_only_its_own_slip(self, i, stored.limit)
+      and (measurement.measure(shift, stored.limit).slip_ms > stored.bounds.max_slip_ms
+        or not measurement.ends_far_too_fast(shift, stored.limit))
   }
 
   // Each shift gets exactly one verdict, from its own durations and its own gear pair's bounds.
@@ -97,7 +84,8 @@ pub fn Log.diagnose(self, calibrations: Map<GearPair, Calibration>) -> List<Diag
         and found.gears.from_gear == @shifts[i].from_gear
         and found.gears.to_gear == @shifts[i].to_gear
         and calibrations.get(found.gears) is some(stored)
-        and stored.limit_for(found.gears) == found.limit
+        and stored.suits(found.gears)
+        and stored.limit == found.limit
         and stored.bounds == found.bounds
         and found.durations == measurement.measure(@shifts[i], found.limit)
         and found.verdict == diagnosis.judge(found.durations, found.bounds)
@@ -108,8 +96,9 @@ pub fn Log.diagnose(self, calibrations: Map<GearPair, Calibration>) -> List<Diag
   claim if succeeds {
     every i, found in result {
       if found.gears.to_gear < found.gears.from_gear
-          and calibrations.get(found.gears)?.new_gear is some(new_gear)
-          and @shifts[i].samples.all(sample => not new_gear.is_outrun(sample)) {
+          and calibrations.get(found.gears) is some(stored)
+          and stored.is_new_gear
+          and @shifts[i].samples.all(sample => not stored.limit.is_outrun(sample)) {
         found.verdict != :flare
       }
     }
@@ -143,26 +132,26 @@ pub fn Log.diagnose(self, calibrations: Map<GearPair, Calibration>) -> List<Diag
 
   diagnosed = @shifts.map(shift => {
     gears = gears_of(shift)
-    calibration = calibrations.get(gears) else fail NoBounds { gears }
-    limit = calibration.limit_for(gears) else fail NoLimit { gears }
-    durations = measurement.measure(shift, limit)
+    stored = calibrations.get(gears) else fail NoBounds { gears }
+    if not stored.suits(gears) { fail NoLimit { gears } }
+    durations = measurement.measure(shift, stored.limit)
     DiagnosedShift {
       vin: @vin,
       engaged_at: @started_at + Duration.from_ms(shift.engaged_ms),
       gears,
-      limit,
-      bounds: calibration.bounds,
+      limit: stored.limit,
+      bounds: stored.bounds,
       durations,
-      verdict: diagnosis.judge(durations, calibration.bounds),
+      verdict: diagnosis.judge(durations, stored.bounds),
     }
   })
 
   prove every i, shift in @shifts {
     calibrations.get(gears_of(shift)) is some(stored)
-      and stored.limit_for(gears_of(shift)) is some(limit)
-      and diagnosed[i].limit == limit
+      and stored.suits(gears_of(shift))
+      and diagnosed[i].limit == stored.limit
       and (diagnosed[i].verdict == :flare)
-        == (measurement.measure(shift, limit).slip_ms > stored.bounds.max_slip_ms)
+        == (measurement.measure(shift, stored.limit).slip_ms > stored.bounds.max_slip_ms)
   }
 
   // Cutting such samples off wouldn't do. The input shaft takes a while to slow down after an

@@ -1,6 +1,6 @@
 import ./diagnosis { Milliseconds }
 import ./helpers { sampled }
-import ./measurement { Ratio }
+import ./measurement { Gear, Ratio }
 
 // The input shaft runs at twice the output's speed throughout.
 fn upshift(from_gear: Gear, engaged_ms: Milliseconds, released_ms: Milliseconds) -> Shift {
@@ -22,21 +22,21 @@ fn exactly(ratio: Ratio) -> SpeedLimit { SpeedLimit { ratio, tolerance_rpm: 0 } 
 
 fn calibrations() -> Map<GearPair, Calibration> {
   bounds = Bounds { max_slip_ms: 50, min_torque_phase_ms: 80, max_torque_phase_ms: 250 }
-  first = Calibration { old_gear: exactly(3), new_gear: none, bounds }
+  first = Calibration { is_new_gear: false, limit: exactly(3), bounds }
   Map.of_pairs([
     (GearPair { from_gear: 1, to_gear: 2 }, first),
     (
       GearPair { from_gear: 2, to_gear: 3 },
       Calibration {
         ..first,
-        old_gear: exactly(2),
+        limit: exactly(2),
         bounds: Bounds { ..bounds, max_torque_phase_ms: 150 },
       },
     ),
-    (GearPair { from_gear: 3, to_gear: 4 }, Calibration { ..first, old_gear: exactly(1.5) }),
+    (GearPair { from_gear: 3, to_gear: 4 }, Calibration { ..first, limit: exactly(1.5) }),
     (
       GearPair { from_gear: 2, to_gear: 1 },
-      Calibration { old_gear: none, new_gear: exactly(2), bounds },
+      Calibration { is_new_gear: true, limit: exactly(2), bounds },
     ),
   ])
 }

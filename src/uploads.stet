@@ -8,11 +8,12 @@ import server/http { Created }
 import server/row
 import server/row_ids { Id }
 import server/verbs { Verbs }
-import ./access { CalibratedPair, Logs, Shifts, Technician }
+import ./access { Logs, Shifts, Technician }
+import ./calibration { CalibratedPair, Calibration, GearPair }
 import ./database
 import ./diagnosis { Verdict }
 import ./measurement
-import ./shift_log { CutOff, DiagnosedShift, GearPair, NoBounds, NoLimit, OverlappingSamples }
+import ./shift_log { CutOff, DiagnosedShift, NoBounds, NoLimit, OverlappingSamples }
 
 // These are added apart, since only an upload may have a large body.
 pub fn add_upload_route(edit router: http.Router<Text>) {
@@ -58,9 +59,11 @@ fn upload(technician: Technician, edit tx: Tx, log: shift_log.Log) -> Created<Up
       every new in items {
         stored.has(CalibratedPair {
           gears: new.shift.gears,
-          is_new_gear: new.shift.gears.to_gear < new.shift.gears.from_gear,
-          limit: new.shift.limit,
-          bounds: new.shift.bounds,
+          calibration: Calibration {
+            is_new_gear: new.shift.gears.to_gear < new.shift.gears.from_gear,
+            limit: new.shift.limit,
+            bounds: new.shift.bounds,
+          },
         })
       }
     }
@@ -91,7 +94,7 @@ fn upload(technician: Technician, edit tx: Tx, log: shift_log.Log) -> Created<Up
   }
 
   pairs = tx.all<CalibratedPair>("select * from {access.gear_pairs()}")
-  shifts = log.diagnose(Map.of(pairs, pair => (pair.gears, pair.calibration()))) catch refusal {
+  shifts = log.diagnose(Map.of(pairs, pair => (pair.gears, pair.calibration))) catch refusal {
     match refusal {
       NoBounds { gears } => fail error.new(
         422,
