@@ -8,13 +8,13 @@ import server/http { Created, Staff }
 import server/owned
 import server/row
 import server/row_ids { Id }
-import server/sheets
 import server/verbs { Verbs }
 import ./access { ClaimReader, ClaimedShifts, Claims, Technician }
 import ./database
 import ./dealers
 import ./shift_log { Vin }
-import ./verdicts { Entry }
+import ./shift_search { Entry }
+import ./shift_sheet { Sheet }
 
 pub fn add_routes(edit router: http.Router<Text>) {
   // Its filter can be as slow as a search's.
@@ -107,7 +107,7 @@ fn file(technician: Technician, edit tx: Tx, new: NewClaim) -> Created<Claim> {
   }
 
   shifts = tx.all<Entry>("""
-    select * from {verdicts.filtered(technician, new.filter else "")}
+    select * from {shift_search.query(technician, new.filter else "").rows<Entry>()}
     where vin = {new.vin} and verdict <> 'normal' and claim_id is null
     order by engaged_at limit {max_shifts + 1}
     """)
@@ -257,9 +257,9 @@ fn export_sheet(reader: ClaimReader, edit tx: Tx, id: Id<Claims>) -> http.Respon
     "select * from {reader.claimed_shifts()} where claim_id = {found.id} order by engaged_at"
   )
 
-  var sheet = verdicts.new_sheet()
-  verdicts.add_rows(edit sheet, shifts)
-  sheets.download("shifts.csv", sheet)
+  var sheet = Sheet()
+  sheet.add(shifts)
+  sheet.download()
 }
 
 // ## Earlier claims at other dealers

@@ -1,8 +1,11 @@
+import csv
 import server/scenarios { Reply, TestClient }
+import ./diagnosis { Verdict }
 import ./helpers {
   admin, calibration, claim_of, hire, log_of, new_dealer, search_paths, sedan, sheet_header,
   signed_in, technician, upshift, van, with_bounds, with_two_flares,
 }
+import ./measurement { Ratio }
 
 with scenarios
 
