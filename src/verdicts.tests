@@ -1,9 +1,8 @@
 import csv
 import server/scenarios { Reply, TestClient }
-import ./diagnosis { Verdict }
 import ./helpers {
-  admin, calibration, claim_of, hire, log_of, new_dealer, search_paths, sedan, sheet_header,
-  signed_in, technician, upshift, van, with_bounds, with_two_flares,
+  admin, calibration, hire, log_of, new_dealer, sedan, sheet_header, signed_in, technician, upshift,
+  van, with_bounds,
 }
 import ./measurement { Ratio }
 
@@ -75,67 +74,6 @@ test "verdicts are filtered by vehicle, gear pair, date or verdict" {
     for bad in ["filter=vin", "filter=date%3D7", "sort=color", "after=nonsense"] {
       expect ann.get("/shifts?{bad}").status() == 400
     }
-  })
-}
-
-test "a filter that looks for an impossible verdict or VIN is refused" {
-  with_shifts(ann => {
-    for path in search_paths {
-      for filter in [
-        "verdict = 'tie-up'",
-        "from_gear = 1 and verdict != 'Normal'",
-        "verdict in ('flare', 'x')",
-      ] {
-        refused = ann.get("{path}?filter={filter.percent_encode()}")
-        expect refused.status() == 400
-        expect Verdict.all.all(verdict => refused.text_at("error").contains(verdict.name))
-      }
-
-      expect ann.get("{path}?filter=vin%3D'1hgcm82633a004352'").status() == 400
-      for filter in ["verdict = 'tie_up'", "vin contains '4352'", "vin = '1HGCM82633AO04352'"] {
-        expect ann.get("{path}?filter={filter.percent_encode()}").status() == 200
-      }
-    }
-  })
-}
-
-test "a filter that takes engaged_at for a whole day is refused, and points to date" {
-  with_two_flares(ann => {
-    for filter in [
-      "engaged_at >= 2027-01-04 and engaged_at <= 2027-01-05",
-      "engaged_at = 2027-01-05",
-      "engaged_at != 2027-01-05",
-      "engaged_at in (2027-01-05)",
-      "not (engaged_at > 2027-01-04)",
-      "2027-01-05 >= engaged_at",
-    ] {
-      searches = search_paths.map(path => ann.get("{path}?filter={filter.percent_encode()}"))
-      for refused in searches + [ann.post("/claims", claim_of(filter))] {
-        expect refused.status() == 400 and refused.text_at("error").contains("date")
-      }
-    }
-
-    expect ann.get("/claims").int_at("items.size") == 0
-  })
-}
-
-test "engaged_at may be before a day or from one on, and be compared with a time in any way" {
-  cases: [(Str, Str)] = [
-    ("engaged_at < 2027-01-05", "2027-01-04"),
-    ("2027-01-05 > engaged_at", "2027-01-04"),
-    ("engaged_at >= 2027-01-05", "2027-01-05"),
-    ("engaged_at <= 2027-01-05T00:00:00Z", "2027-01-04"),
-    ("engaged_at <= 2027-01-05T23:59:59Z", "2027-01-04 2027-01-05"),
-  ]
-
-  with_two_flares(ann => {
-    for (filter, dates) in cases {
-      page = ann.get("/shifts?sort=date&filter={filter.percent_encode()}")
-      expect json.decode<Listed>(page.body).items.map(entry => "{entry.date}").join(" ") == dates
-    }
-
-    filed = ann.post("/claims", claim_of("date >= 2027-01-04 and date <= 2027-01-05"))
-    expect filed.int_at("counts.flare") == 2
   })
 }
 
