@@ -39,16 +39,16 @@ pub data DiagnosedShift {
   verdict: Verdict,
 }
 
-pub data NoBounds { gears: GearPair }
-
-// The pair is stored without the gear to measure it against, as downshifts once were.
-pub data NoLimit { gears: GearPair }
-
-// This shift's samples reach into the shift before or after it, and would count as slip there.
-pub data OverlappingSamples { shift_index: Int }
-
-// This shift was still slipping when its samples ended, and nothing says if it went on to flare.
-pub data CutOff { shift_index: Int }
+// Why a log gets no verdicts.
+pub type Refusal =
+  // Nothing is stored for this gear pair.
+  | no_bounds(GearPair)
+  // The pair is stored without the gear to measure it against, as downshifts once were.
+  | no_limit(GearPair)
+  // This shift's samples reach into the shift before or after it, and would count as slip there.
+  | overlapping_samples(shift_index: Int)
+  // This shift was still slipping when its samples ended, and nothing says if it went on to flare.
+  | cut_off(shift_index: Int)
 
 // Whether all of shift `i`'s slip comes after the shift before it has released, and before the next
 // engages. At any other time, the log itself says that the vehicle was in another gear or shift.
@@ -64,6 +64,8 @@ spec fn has_only_its_own_slip(log: Log, i: Int, limit: SpeedLimit) -> Bool {
   }
 }
 
+// This makes three passes over the shifts, and their order decides which refusal a log with several
+// faults gets. The first pass to find one names the first shift that has it.
 pub fn Log.diagnose(self, calibrations: Map<GearPair, Calibration>) -> List<DiagnosedShift>
     uses nothing {
   // It only refuses a log if a gear pair has no bounds or limit, a shift's slip isn't all its own,
@@ -130,10 +132,11 @@ pub fn Log.diagnose(self, calibrations: Map<GearPair, Calibration>) -> List<Diag
     }
   }
 
+  // First, every shift needs a calibration to be judged by.
   diagnosed = @shifts.map(shift => {
     gears = gears_of(shift)
-    stored = calibrations.get(gears) else fail NoBounds { gears }
-    if not stored.suits(gears) { fail NoLimit { gears } }
+    stored = calibrations.get(gears) else fail Refusal.no_bounds(gears)
+    if not stored.suits(gears) { fail Refusal.no_limit(gears) }
     durations = measurement.measure(shift, stored.limit)
     DiagnosedShift {
       vin: @vin,
@@ -154,20 +157,20 @@ pub fn Log.diagnose(self, calibrations: Map<GearPair, Calibration>) -> List<Diag
         == (measurement.measure(shift, stored.limit).slip_ms > stored.bounds.max_slip_ms)
   }
 
-  // Cutting such samples off wouldn't do. The input shaft takes a while to slow down after an
-  // upshift has released, and that would still pass for the next shift's slip.
+  // Second, no shift may slip in its neighbors' time. It wouldn't do to ignore those samples and
+  // accept the log. The input shaft takes a while to slow down after an upshift has released, and
+  // that would still pass for the next shift's slip.
   for i, shift in @shifts {
     start_ms = if i > 0 { @shifts[i - 1].released_ms } else { 0 }
     end_ms = if i + 1 < @shifts.size { @shifts[i + 1].engaged_ms } else { Int.max_value() }
     if shift.slips_outside(diagnosed[i].limit, start_ms, end_ms) {
-      fail OverlappingSamples { shift_index: i }
+      fail Refusal.overlapping_samples(i)
     }
   }
 
+  // Third, no shift's samples may end too soon to tell if it's a flare.
   for i, found in diagnosed {
-    if found.verdict != :flare and @shifts[i].ends_slipping(found.limit) {
-      fail CutOff { shift_index: i }
-    }
+    if found.verdict != :flare and @shifts[i].ends_slipping(found.limit) { fail Refusal.cut_off(i) }
   }
 
   diagnosed

@@ -51,9 +51,7 @@ test "each shift is judged by its own gear pair's ratio and bounds" {
 
 test "a gear pair with no bounds gets no verdict" {
   log = read_log([upshift(1, 0, 200), upshift(4, 1000, 1200)]) else panic("it's valid")
-  expect log.diagnose(calibrations()) fails NoBounds {
-    gears: GearPair { from_gear: 4, to_gear: 5 },
-  }
+  expect log.diagnose(calibrations()) fails :no_bounds(GearPair { from_gear: 4, to_gear: 5 })
 }
 
 // The middle one of three shifts slips from `start_ms` to `end_ms`. The shift before it releases at
@@ -69,8 +67,8 @@ fn diagnose_slipping(to_gear: Gear, start_ms: Milliseconds, end_ms: Milliseconds
 test "a shift may slip from the previous release to the next engagement, and no further" {
   to_gear: Gear = each(1, 3)
   expect diagnose_slipping(to_gear, 200, 3000) == [0, 2800, 0]
-  expect diagnose_slipping(to_gear, 199, 3000) fails OverlappingSamples { shift_index: 1 }
-  expect diagnose_slipping(to_gear, 200, 3001) fails OverlappingSamples { shift_index: 1 }
+  expect diagnose_slipping(to_gear, 199, 3000) fails :overlapping_samples(1)
+  expect diagnose_slipping(to_gear, 200, 3001) fails :overlapping_samples(1)
 }
 
 test "a shift has to engage after the previous one has released" {

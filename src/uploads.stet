@@ -13,7 +13,7 @@ import ./calibration { CalibratedPair, Calibration, GearPair }
 import ./database
 import ./diagnosis { Verdict }
 import ./measurement
-import ./shift_log { CutOff, DiagnosedShift, NoBounds, NoLimit, OverlappingSamples }
+import ./shift_log { DiagnosedShift, Refusal }
 
 // These are added apart, since only an upload may have a large body.
 pub fn add_upload_route(edit router: http.Router<Text>) {
@@ -23,6 +23,8 @@ pub fn add_upload_route(edit router: http.Router<Text>) {
 pub fn add_withdrawal_route(edit router: http.Router<Text>) {
   router.change("DELETE /logs/:id", withdraw)
 }
+
+// ## Uploading
 
 data NewShift is Row { log_id: Id<Logs>, shift: DiagnosedShift }
 
@@ -94,30 +96,8 @@ fn upload(technician: Technician, edit tx: Tx, log: shift_log.Log) -> Created<Up
   }
 
   pairs = tx.all<CalibratedPair>("select * from {access.gear_pairs()}")
-  shifts = log.diagnose(Map.of(pairs, pair => (pair.gears, pair.calibration))) catch refusal {
-    match refusal {
-      NoBounds { gears } => fail error.new(
-        422,
-        "No bounds are stored for a shift from gear {gears.from_gear} to gear {gears.to_gear}.",
-        code: "no_bounds",
-      )
-      NoLimit { gears } => fail error.new(
-        422,
-        "A shift from gear {gears.from_gear} to gear {gears.to_gear} has no new gear stored. Staff need to set its new_gear, by PUT /gear-pairs/{gears.from_gear}/{gears.to_gear}.",
-        code: "no_bounds",
-      )
-      OverlappingSamples { shift_index } => fail error.new(
-        422,
-        "shifts[{shift_index}] has samples from another shift's time, which would count as slip. Leave them out.",
-        code: "overlapping_samples",
-      )
-      CutOff { shift_index } => fail error.new(
-        422,
-        "shifts[{shift_index}] is still slipping at its last sample, so it may be a flare. Send later samples too.",
-        code: "cut_off",
-      )
-    }
-  }
+  calibrations = Map.of(pairs, pair => (pair.gears, pair.calibration))
+  shifts = log.diagnose(calibrations) catch refusal { fail explain(refusal) }
 
   log_id = add_log(technician, edit tx, log)
   database.turn_off_jit(edit tx)
@@ -127,6 +107,8 @@ fn upload(technician: Technician, edit tx: Tx, log: shift_log.Log) -> Created<Up
     on_conflict: "(dealer_id, vin, engaged_at) do nothing",
   )
 
+  // `add_log` has ruled out every shift that any release of this program saved, since a log's row
+  // has its shifts' VIN and times. So this only finds one that another program added without them.
   if added != shifts.size { fail already_uploaded() }
   Created(Uploaded { id: log_id, verdicts: shifts.map(shift => shift.verdict) })
 }
@@ -157,9 +139,39 @@ fn add_log(technician: Technician, edit tx: Tx, log: shift_log.Log) -> Id<Logs> 
   row.required(added)
 }
 
+// ## An upload's refusals
+// A log that can't be diagnosed gets its 422 before it's compared with the saved ones.
+
+fn explain(refusal: Refusal) -> error.Error {
+  match refusal {
+    :no_bounds(gears) => error.new(
+      422,
+      "No bounds are stored for a shift from gear {gears.from_gear} to gear {gears.to_gear}.",
+      code: "no_bounds",
+    )
+    :no_limit(gears) => error.new(
+      422,
+      "A shift from gear {gears.from_gear} to gear {gears.to_gear} has no new gear stored. Staff need to set its new_gear, by PUT /gear-pairs/{gears.from_gear}/{gears.to_gear}.",
+      code: "no_bounds",
+    )
+    :overlapping_samples(shift_index) => error.new(
+      422,
+      "shifts[{shift_index}] has samples from another shift's time, which would count as slip. Leave them out.",
+      code: "overlapping_samples",
+    )
+    :cut_off(shift_index) => error.new(
+      422,
+      "shifts[{shift_index}] is still slipping at its last sample, so it may be a flare. Send later samples too.",
+      code: "cut_off",
+    )
+  }
+}
+
 fn already_uploaded() -> error.Error {
   error.conflict("A shift in this log already has a verdict.", code: "already_uploaded")
 }
+
+// ## Withdrawing
 
 // A shift can't be uploaded twice, so this is how to correct a log that has the wrong VIN, or was
 // judged by the wrong bounds. Its shifts go with it. Another dealer's log gets 404.
