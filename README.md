@@ -254,10 +254,10 @@ nothing, or that a valid one succeeds.
   withdrawing it. src/model.tests compares those with a plain model, on generated actions.
 - Which shifts a claim takes, its sheet, its closing and the list of claims. src/model.tests compares
   those too. Filings, closings and withdrawals that come at once are simulated in src/claims.tests, and
-  raced on the built server in test/largest.py.
+  raced on the built server in test/races.py.
 - Which claims `earlier_claims` counts, for a technician and for staff, and that staff's number never
   changes. src/model.tests compares both numbers. Filings and cancellations that come at once are
-  simulated in src/earlier_claims.tests, and raced in test/largest.py.
+  simulated in src/earlier_claims.tests, and raced in test/races.py.
 - Upgrading keeps the saved verdicts and gear pairs, new logs can't overlap the old ones, old shifts
   can be claimed, and old claims get their `earlier_claims`.
 - A log is saved whole or not at all through crashes and lost replies, and once if it's sent several
@@ -268,7 +268,7 @@ nothing, or that a valid one succeeds.
   src/parameters.tests sends unknown parameters to each route, including any that's added later.
 - One account's slow requests don't take all of the database's connections. Five accounts' can.
 - An ended session's unfinished requests keep nobody waiting, and save nothing. src/turns.tests tries
-  each route, and test/largest.py leaves 600 uploads unfinished. Filling the memory for bodies was only
+  each route, and test/floods.py leaves 600 uploads unfinished. Filling the memory for bodies was only
   tried by hand.
 - Uploads take about as long with 21 million shifts in the network as on a new database.
   slow/large_network.py times that. It takes about ten minutes, so it's only run by hand.

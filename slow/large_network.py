@@ -13,7 +13,7 @@ import time
 from concurrent.futures import ThreadPoolExecutor
 
 sys.path.insert(0, str(pathlib.Path(__file__).resolve().parent.parent / "test"))
-from largest import BOUNDS, FIRST_GEAR, at_once, call, log, log_in, new_technician, request, shift, with_server
+from client import at_once, log, new_technician, request, run_checks, shift
 
 NETWORK_SHIFTS = 21_000_000
 LARGE_LOG_SHIFTS = 55_000
@@ -47,9 +47,7 @@ def fill(admin):
         list(pool.map(lambda n: upload(tokens[n % len(tokens)], log(n, shifts, size=0)), vehicles))
 
 
-def check():
-    admin = log_in("admin")
-    call("PUT", "/gear-pairs/1/2", admin, {"old_gear": FIRST_GEAR, "bounds": BOUNDS}, 204)
+def check_uploads_stay_fast(admin):
     first_large, first_small = time_uploads(new_technician(admin, "first"))
     fill(admin)
 
@@ -63,4 +61,4 @@ def check():
 
 
 os.environ["URL"] = "http://127.0.0.1:" + os.environ.setdefault("PORT", "8080")
-with_server(check)
+run_checks(check_uploads_stay_fast)
