@@ -37,6 +37,7 @@
 - A log has one or more shifts, each of which engages after the one before has released. A release
   before its own engagement is out of order too, though a real flare can look like that.
 - A shift has two or more samples, in order, which cover the time from its engagement to its release.
+- A refusal for a shift's samples names the shift, as in `shifts[1]`.
 - A log's samples aren't kept. To judge it by new bounds, withdraw it and upload it again.
 - A vehicle may visit several dealers, and each has the logs that its own technicians uploaded.
 
@@ -51,8 +52,11 @@
 - An export that would have too many rows gets 422, and is never cut short.
 
 ### Warranty claims
+- A claim shows its `id`, `dealer`, `vin`, `repair_order`, `complaint`, `status`, `filed_by`, `filed_at`,
+  `counts` and `earlier_claims`. A closed one adds `closed_by`, `closed_at` and a rejection's `reason`.
 - A claim's texts are kept as they're sent, and their limits count characters, including spaces. A
-  blank `filter` is no filter.
+  `reason` may have 2,000. A blank `filter` is no filter.
+- Of two claims for a vehicle that are filed at once, one counts the other in `earlier_claims`.
 - A claim keeps the names that its dealer and accounts had when it was filed or closed.
 - A rejection that lacks its reason gets 400, even if the claim is closed or doesn't exist.
 - On `GET /claims`, an empty or impossible `status` or `vin` gets 400.
@@ -60,6 +64,7 @@
 ### Accounts and requests
 - A technician works for one dealer, and may withdraw its other technicians' logs too. Their own logs
   stay with it when they're removed.
+- A page has 500 shifts or claims at most, or 100 dealers or technicians.
 - There's no password reset. Staff remove the technician and add them again.
 - A write whose session ends while it's arriving gets 401, or 503 if it took over about 3 s to arrive.
 - A parameter that a route doesn't take gets its 400 after a stranger's 401 and the 403 on a staff
