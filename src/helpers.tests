@@ -44,6 +44,7 @@ pub fn with_bounds(scene: fn()) {
   })
 }
 
+// The body that sets a gear pair. By default it's the one in README.md's example.
 pub fn calibration(
   ratio: Str = "2.5",
   tolerance_rpm: Int = 50,
@@ -291,10 +292,12 @@ pub fn Closing.send(self, client: TestClient, id: Str) -> Reply {
   client.post("/claims/{id}/{@name}", @body)
 }
 
+// Claims the vehicle's shifts on that day of January.
 pub fn file_day(client: TestClient, day: Int, vin: Str = sedan) -> Reply {
   client.post("/claims", claim_of("date = 2027-01-{day.zero_pad(2)}", vin))
 }
 
+// Returns the `earlier_claims` that a claim shows.
 pub fn shown(reply: Reply) -> Int { reply.int_at("earlier_claims") }
 
 pub data ListedClaim is Json { repair_order: Text, earlier_claims: Int }
@@ -315,8 +318,8 @@ pub fn refusal_of(statement: sql.Statement) -> Text? {
   none
 }
 
-// Saves a log again, a microsecond later and under any VIN, as only an earlier release would have.
-// It's only for reading, so its row leaves out the times that would keep uploads away from it.
+// Saves a log again, a microsecond later and under any VIN, as no upload could. Its row leaves out
+// the times that would keep uploads away from it.
 pub fn save_again(log_id: Str, vin: Str) {
   expect refusal_of("""
     with added as (
