@@ -71,14 +71,16 @@ pub fn signed_in(name: Str) -> TestClient {
 
 pub fn admin() -> TestClient { signed_in("admin") }
 
-// Returns the path of the new dealer's technicians.
-pub fn new_dealer(name: Str) -> Text {
-  id = admin().post("/dealers", json.object().put("name", name).finish()).text_at("id")
-  "/dealers/{id}/technicians"
+// Returns the path of the new dealer's technicians. Without `staff`, this signs in as one first,
+// and so does `hire`.
+pub fn new_dealer(name: Str, staff: TestClient? = none) -> Text {
+  added = (staff else admin()).post("/dealers", json.object().put("name", name).finish())
+  "/dealers/{added.text_at("id")}/technicians"
 }
 
-pub fn hire(path: Str, name: Str) -> Reply {
-  admin().post(path, json.object().put("name", name).put("password", "{name}'s password").finish())
+pub fn hire(path: Str, name: Str, staff: TestClient? = none) -> Reply {
+  account = json.object().put("name", name).put("password", "{name}'s password").finish()
+  (staff else admin()).post(path, account)
 }
 
 // Returns a technician of a new dealer.
@@ -108,14 +110,15 @@ pub data Network {
 // Neither dealer has any logs yet.
 pub fn with_network(scene: fn(Network)) {
   with_bounds(() => {
-    north = new_dealer("North Motors")
-    anns_id = hire(north, "ann").text_at("id")
-    _ = (hire(north, "amy"), hire(new_dealer("South Motors"), "sam"))
+    staff = admin()  // just once, since a shorter set-up lets a simulation try more orders
+    (north, south) = (new_dealer("North Motors", staff), new_dealer("South Motors", staff))
+    anns_id = hire(north, "ann", staff).text_at("id")
+    _ = (hire(north, "amy", staff), hire(south, "sam", staff))
     scene(Network {
       ann: signed_in("ann"),
       amy: signed_in("amy"),
       sam: signed_in("sam"),
-      staff: admin(),
+      staff,
       anns_account: "{north}/{anns_id}",
     })
   })
